@@ -1,0 +1,21 @@
+# Notes
+
+## Open questions
+- **Does a message arrive twice when two arrows from one box lead it to the same queue?** Here it
+  does: every arrow that matches carries its own copy. Some brokers merge such copies.
+- **Does the broker stop a message that comes round again?** Here it doesn't. The sample is reported
+  as caught in the loop, and a queue that the loop feeds gets "endless" copies.
+- **Is there a wildcard for several words, like AMQP's `#`?** The spec has only the one-word kind, so
+  `#` is refused, and isn't taken for a plain word.
+
+## Rules that must always hold
+1. A wildcard stands for exactly one word of a topic, and every other word has to be the same.
+2. A fallback arrow is followed when no ordinary arrow from its box matches, and at no other time.
+3. Every sample is accounted for as delivered, dropped at a named box or caught in a loop that's
+   shown. Nothing is reported that the arrows don't lead to.
+4. A queue is said to get a sample as many times as there are ways for it to get there.
+5. The exported picture and tables say just what the diagram says: every arrow can be followed from
+   its box to its target, with its whole label.
+6. An edit never leaves an arrow dangling, or pointing at a different box.
+7. My diagram isn't lost, and a file that can't be read, or that someone else has changed, isn't
+   overwritten.
