@@ -1,0 +1,170 @@
+// The boxes and arrows of a diagram, and the edits that keep it whole. A box is called a node in
+// the code, since Stet already has a Box.
+import unicode
+import ./topics { Pattern, Topic }
+
+pub type Kind = publisher | router | queue
+
+// The range only keeps the picture's arithmetic from overflowing.
+pub type Coordinate = Int where 0 <= it < 1 << 32
+
+// A place on the sheet, which has room for one box.
+pub data Place { column: Coordinate, row: Coordinate }
+
+pub data Node { name: Text, kind: Kind, place: Place, samples: List<Topic> = [] }
+
+pub type Label = pattern(Pattern) | fallback
+
+// `from` and `to` are positions in the diagram's list of nodes.
+pub data Arrow { from: Size, to: Size, label: Label }
+
+pub type Diagram { pub readonly nodes: List<Node> = [], pub readonly arrows: List<Arrow> = [] }
+  // **No dangling arrows.** Each arrow joins two of the boxes.
+  claim every arrow in @arrows { arrow.from < @nodes.size and arrow.to < @nodes.size }
+  // No arrow leaves a queue or enters a publisher.
+  claim every arrow in @arrows {
+    @nodes[arrow.from].kind != :queue and @nodes[arrow.to].kind != :publisher
+  }
+  // A name in a table means one box, and no box hides another.
+  claim every i in 0..@nodes.size {
+    every j in 0..@nodes.size {
+      i == j or (@nodes[i].name != @nodes[j].name and @nodes[i].place != @nodes[j].place)
+    }
+  }
+  claim every node in @nodes { node.kind == :publisher or node.samples.is_empty() }
+
+pub table Refusal | message: Str {
+  blank_name      | "a box needs a name"
+  bad_name        | "a name can only have visible characters, with spaces between them"
+  name_taken      | "another box has that name"
+  place_taken     | "another box is in that place"
+  not_a_publisher | "only a publisher has sample topics"
+  out_of_queue    | "an arrow can't leave a queue"
+  into_publisher  | "an arrow can't end at a publisher"
+}
+
+pub Label is Shown {
+  fn text(self) -> Text {
+    match self {
+      :pattern(pattern) => "{pattern}"
+      :fallback => "(fallback)"
+    }
+  }
+}
+
+pub fn Diagram.new() -> Diagram { Diagram {} }
+
+pub fn Diagram.node_at(self, place: Place) -> Size? {
+  @nodes.find_where(node => node.place == place)
+}
+
+pub fn Diagram.node_named(self, name: Str) -> Size? { @nodes.find_where(node => node.name == name) }
+
+// Returns the arrows that leave this box.
+pub fn Diagram.exits(self, node: Size) -> List<Size> {
+  var exits = List<Size>()
+  for at, arrow in @arrows {
+    if arrow.from == node { exits.push(at) }
+  }
+
+  exits
+}
+
+fn check_name(name: Str) {
+  if unicode.trim(name).is_empty() { fail Refusal.blank_name }
+  if unicode.trim(name) != name or not name.chars.all(topics.is_visible) { fail Refusal.bad_name }
+}
+
+pub fn Diagram.add_node(edit self, name: Str, kind: Kind, place: Place) {
+  claim @arrows == old @arrows
+  claim @nodes == if succeeds { old @nodes + [Node { name, kind, place }] } else { old @nodes }
+
+  check_name(name)
+  if @node_named(name) is not none { fail Refusal.name_taken }
+  if @node_at(place) is not none { fail Refusal.place_taken }
+  @nodes.push(Node { name, kind, place })
+}
+
+pub fn Diagram.rename(edit self, node: Size, name: Str) {
+  require node < @nodes.size
+
+  claim @arrows == old @arrows
+  claim @nodes == (old @nodes).with_item_at(node, Node { ..(old @nodes)[node], name }) or fails
+
+  check_name(name)
+  if @node_named(name) is some(other) and other != node { fail Refusal.name_taken }
+  @nodes[node].name = name
+}
+
+pub fn Diagram.move(edit self, node: Size, place: Place) {
+  require node < @nodes.size
+
+  claim @arrows == old @arrows
+  claim @nodes == (old @nodes).with_item_at(node, Node { ..(old @nodes)[node], place }) or fails
+
+  if @node_at(place) is some(other) and other != node { fail Refusal.place_taken }
+  @nodes[node].place = place
+}
+
+pub fn Diagram.set_samples(edit self, node: Size, take samples: List<Topic>) {
+  require node < @nodes.size
+
+  if @nodes[node].kind != :publisher { fail Refusal.not_a_publisher }
+  @nodes[node].samples = samples
+}
+
+fn touches(arrow: Arrow, node: Size) -> Bool { arrow.from == node or arrow.to == node }
+
+// Removes a box and its arrows.
+pub fn Diagram.remove_node(edit self, node: Size) {
+  require node < @nodes.size
+
+  spec kept = (old @arrows).filter(arrow => arrow.from != node and arrow.to != node)
+  claim @nodes == (old @nodes).without(node)
+
+  // **The other arrows stay.** They join the same boxes as before, though those are renumbered.
+  claim @arrows.size == kept.size and every at, arrow in @arrows {
+    arrow.label == kept[at].label
+      and @nodes[arrow.from] == (old @nodes)[kept[at].from]
+      and @nodes[arrow.to] == (old @nodes)[kept[at].to]
+  }
+
+  @arrows = @arrows.filter(arrow => not touches(arrow, node)).map(arrow => Arrow {
+    from: if arrow.from > node { arrow.from - 1 } else { arrow.from },
+    to: if arrow.to > node { arrow.to - 1 } else { arrow.to },
+    label: arrow.label,
+  })
+
+  @nodes.remove(node)
+}
+
+pub fn Diagram.check_source(self, node: Size) {
+  if @nodes[node].kind == :queue { fail Refusal.out_of_queue }
+}
+
+pub fn Diagram.check_target(self, node: Size) {
+  if @nodes[node].kind == :publisher { fail Refusal.into_publisher }
+}
+
+pub fn Diagram.add_arrow(edit self, take arrow: Arrow) {
+  require arrow.from < @nodes.size, arrow.to < @nodes.size
+
+  claim @nodes == old @nodes
+  claim @arrows == if succeeds { old @arrows + [old arrow] } else { old @arrows }
+
+  @check_source(arrow.from)
+  @check_target(arrow.to)
+  @arrows.push(arrow)
+}
+
+pub fn Diagram.relabel(edit self, arrow: Size, take label: Label) {
+  require arrow < @arrows.size
+
+  @arrows[arrow].label = label
+}
+
+pub fn Diagram.remove_arrow(edit self, arrow: Size) {
+  require arrow < @arrows.size
+
+  @arrows.remove(arrow)
+}

@@ -1,0 +1,52 @@
+// Short ways to make diagrams for tests.
+import ./diagram { Arrow, Diagram, Kind, Label, Place, Refusal }
+import ./topics { Pattern }
+
+fn label_of(text: Str) -> Label {
+  if text == "else" { :fallback } else { :pattern(Pattern.parse(text)) }
+}
+
+// Each line is "KIND NAME COLUMN ROW SAMPLE…" for a box, or "FROM > TO LABEL" for an arrow. The
+// label "else" makes a fallback arrow.
+pub fn sketch(lines: [Str]) -> Diagram {
+  var diagram = Diagram.new()
+  for line in lines {
+    words = line.words().list()
+    if words[1] == ">" {
+      from = diagram.node_named(words[0]) else panic("no such source")
+      to = diagram.node_named(words[2]) else panic("no such target")
+      diagram.add_arrow(Arrow { from, to, label: label_of(words[3]) })
+    } else {
+      kind = Kind.from_name(words[0]) else panic("no such kind")
+      column = words[2].to_int() else panic("no column")
+      row = words[3].to_int() else panic("no row")
+      diagram.add_node(words[1], kind, Place { column, row })
+      if kind is :publisher {
+        diagram.set_samples(diagram.nodes.size - 1, topics.parse_list(words[4..].join(" ")))
+      }
+    }
+  }
+
+  diagram
+}
+
+// Its samples are delivered once, delivered twice, passed to a fallback, dropped and caught in a
+// loop.
+pub fn shop() -> Diagram {
+  sketch([
+    "publisher shop 0 0 order.us.paid order.eu.paid order.eu refund.eu.due login",
+    "router orders 1 0",
+    "queue billing 2 0",
+    "queue europe 2 1",
+    "router retry 1 1",
+    "queue unsorted 2 2",
+    "shop > orders *.*.*",
+    "shop > orders order.*",
+    "orders > billing order.*.paid",
+    "orders > europe order.eu.*",
+    "orders > europe *.eu.paid",
+    "orders > retry else",
+    "retry > orders refund.*.*",
+    "retry > unsorted else",
+  ])
+}
