@@ -1,6 +1,7 @@
 // Short ways to make diagrams for tests.
+import random
 import ./diagram { Arrow, Diagram, Kind, Label, Place, Refusal }
-import ./topics { Pattern }
+import ./topics { Pattern, Topic }
 
 fn label_of(text: Str) -> Label {
   if text == "else" { :fallback } else { :pattern(Pattern.parse(text)) }
@@ -49,4 +50,39 @@ pub fn shop() -> Diagram {
     "retry > orders refund.*.*",
     "retry > unsorted else",
   ])
+}
+
+const few_labels: List<Text> = ["else", "else", "*", "*", "a", "b", "*.*", "a.*", "*.b", "a.b"]
+
+// Returns a diagram of up to `size` boxes, close together and with few words, so that matches,
+// loops and crossings are common.
+pub fn tangle(seed: u64, size: Int) -> Diagram {
+  var rng = random.new(seed), diagram = Diagram.new()
+  for number in 0..=rng.below(size) {
+    kind: Kind = if number == 0 {
+      :publisher
+    } else {
+      match rng.below(6) {
+        0 => :publisher
+        1 | 2 => :queue
+        else => :router
+      }
+    }
+
+    name = "{kind.name[..1]}{number}{"-".repeat(rng.below(3) * 5)}"
+    place = Place { column: rng.below(4), row: rng.below(4) }
+    diagram.add_node(name, kind, place) catch Refusal.place_taken { continue }
+    if kind is :publisher {
+      diagram.set_samples(diagram.nodes.size - 1, topics.parse_list("a b a.b b.a a.b.a"))
+    }
+  }
+
+  for _ in 0..rng.below(diagram.nodes.size * 5) {
+    from = rng.below(diagram.nodes.size)
+    to = rng.below(diagram.nodes.size)
+    if diagram.nodes[from].kind is :queue or diagram.nodes[to].kind is :publisher { continue }
+    diagram.add_arrow(Arrow { from, to, label: label_of(few_labels[rng.below(few_labels.size)]) })
+  }
+
+  diagram
 }
