@@ -43,11 +43,17 @@ pub table Refusal | message: Str {
   into_publisher  | "an arrow can't end at a publisher"
 }
 
+const fallback_text = "(fallback)"
+
+pub fn Label.parse(text: Str) -> Label {
+  if text == fallback_text { :fallback } else { :pattern(Pattern.parse(text)) }
+}
+
 pub Label is Shown {
   fn text(self) -> Text {
     match self {
       :pattern(pattern) => "{pattern}"
-      :fallback => "(fallback)"
+      :fallback => fallback_text
     }
   }
 }

@@ -1,0 +1,32 @@
+import ./sketches { shop, tangle }
+
+test "a diagram reads back as it was saved" (seed: u64) {
+  diagram = tangle(seed, 12)
+  expect decode(encode(diagram)) == diagram
+}
+
+// Returns why the shop can't be read once its file has this change.
+fn problem_after(before: Str, after: Str) -> Text {
+  _ = decode(encode(shop()).replace(before, after)) catch Unreadable(e) { return e.reason }
+  "none"
+}
+
+test "a mistake in a file is refused, with where it is" {
+  expect problem_after(`"name": "europe"`, `"name": "billing"`)
+    == "boxes[3]: another box has that name"
+  expect problem_after(`"to": "billing"`, `"to": "biling"`) == `arrows[2]: no box is named "biling"`
+  expect problem_after(`"from": "retry"`, `"from": "europe"`)
+    == "arrows[6]: an arrow can't leave a queue"
+  expect problem_after(`"order.eu.*"`, `"order.#"`).starts_with(`arrows[3]: "order.#" has a #`)
+  expect problem_after(`"login"`, `"*"`).starts_with(`boxes[0]: "*" has a *`)
+  expect problem_after(`"publisher"`, `"router"`) == "boxes[0]: only a publisher has sample topics"
+  expect problem_after(`"row": 2`, `"row": -2`).contains("boxes[5].row")
+  expect problem_after(`"samples"`, `"sampels"`).contains("sampels")
+}
+
+test "a damaged file is read or refused, without a crash" (position: u16, new_byte: u8?) {
+  var bytes = encode(shop()).into_bytes()
+  at = Int(position) % bytes.size
+  if new_byte is some(byte) { bytes[at] = byte } else { bytes.truncate(at) }
+  _ = decode(bytes) catch Unreadable(_) { return }
+}
