@@ -1,16 +1,24 @@
-// routemap
-//
-// Shows a screen on the terminal until the user quits.
+// routemap DIAGRAM [--out FILE] [--export | --check]
 import cli
 import io
 import screen_io { ScreenIo }
+import system
 import terminal
 import extra/term_ui as ui
 import ./app { App }
+import ./files { Paths }
 import ./view
 
-// Counts key presses.
-data Options is cli.Cli {}
+// Draws publishers, routing points and queues, and shows where each sample topic goes. DIAGRAM is
+// a JSON file.
+data Options {
+  diagram: cli.File,
+  out: cli.File?,  // where to export (NAME.routing.txt in this folder, for NAME.json)
+  export: Bool,    // export the picture and its tables, without opening the screen
+  check: Bool,     // exit with 1 if the export isn't in step with the diagram
+} where not (export and check), "choose one of --export and --check"
+
+Options is cli.Cli { diagram as "DIAGRAM", out as "-o --out" }
 
 // How long the program has to finish after a signal such as SIGTERM.
 const time_to_stop = 5s
@@ -28,16 +36,43 @@ fn run_on_screen(edit app: App) -> ui.Ending {
   ending
 }
 
-fn main() -> u8 {
-  _ = cli.read<Options>("routemap") catch e { return cli.report(e) }
+fn edit_on_screen() -> u8 {
   var app = App.new()
-  ending = run_on_screen(edit app) catch e {
-    return io.report(1, "routemap: can't use the terminal: {e}")
-  }
+  ending = run_on_screen(edit app) catch e { return complain("can't use the terminal: {e}") }
 
-  // Save the user's work however it ended, but act on what they chose only after a quit.
   match ending {
     :quit => 0
     :interrupted => 130  // as a shell reports Ctrl-C
   }
+}
+
+fn export(chosen: Paths) -> u8 {
+  files.export(chosen, files.read_diagram(chosen.diagram))
+  0
+}
+
+fn check(chosen: Paths) -> u8 {
+  if files.is_in_step(chosen, files.read_diagram(chosen.diagram)) { return 0 }
+  io.report(1, "routemap: {chosen.document.display()} isn't in step with the diagram")
+}
+
+// 1 is kept for a check that finds a difference.
+fn complain(message: Str) -> u8 { io.report(2, "routemap: {system.unquoted_line(message)}") }
+
+fn run(options: Options, chosen: Paths) -> u8 {
+  if options.export { return export(chosen) }
+  if options.check { return check(chosen) }
+  edit_on_screen()
+}
+
+fn main() -> u8 {
+  options = cli.read<Options>("routemap") catch e { return cli.report(e) }
+  (before_slash, after_slash) = options.diagram.text().cut_last('/')
+  name = (after_slash else before_slash).trim_suffix(".json")
+  chosen = Paths {
+    diagram: options.diagram.path(),
+    document: if options.out is some(file) { file.path() } else { "./{name}.routing.txt" },
+  }
+
+  run(options, chosen) catch e { complain("{e}") }
 }
