@@ -6,6 +6,7 @@ import system
 import terminal
 import extra/term_ui as ui
 import ./app { App }
+import ./diagram { Diagram }
 import ./files { Paths }
 import ./view
 
@@ -23,10 +24,13 @@ Options is cli.Cli { diagram as "DIAGRAM", out as "-o --out" }
 // How long the program has to finish after a signal such as SIGTERM.
 const time_to_stop = 5s
 
+// Without Alt, a key that's typed just after Esc isn't lost.
+const screen_options = ui.Options { uses_mouse: false, uses_alt: false }
+
 // Takes over the terminal, runs the view until it ends, and then puts the terminal back.
 fn run_on_screen(edit app: App) -> ui.Ending {
   (ending, received) = terminal.full_screen(time_to_stop, screen => with ScreenIo = screen.io() {
-    ui.run(edit app, (edit draft, edit provider) => with ui.View = edit provider {
+    ui.run(edit app, screen_options, (edit draft, edit provider) => with ui.View = edit provider {
       view.show(edit draft)
     })
   })
@@ -36,8 +40,12 @@ fn run_on_screen(edit app: App) -> ui.Ending {
   ending
 }
 
-fn edit_on_screen() -> u8 {
-  var app = App.new()
+fn edit_on_screen(chosen: Paths) -> u8 {
+  diagram = files.read_diagram(chosen.diagram) catch io.Error { reason: :missing, .. } {
+    Diagram.new()
+  }
+
+  var app = App.new(chosen.diagram.display(), diagram)
   ending = run_on_screen(edit app) catch e { return complain("can't use the terminal: {e}") }
 
   match ending {
@@ -62,7 +70,7 @@ fn complain(message: Str) -> u8 { io.report(2, "routemap: {system.unquoted_line(
 fn run(options: Options, chosen: Paths) -> u8 {
   if options.export { return export(chosen) }
   if options.check { return check(chosen) }
-  edit_on_screen()
+  edit_on_screen(chosen)
 }
 
 fn main() -> u8 {

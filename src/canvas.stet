@@ -1,0 +1,55 @@
+// The part of the screen that shows the picture and the cursor.
+import extra/term_ui as ui
+import extra/tui { Frame, Style }
+import ./app { App }
+import ./layout { Rect }
+import ./picture { Marks }
+
+const cursor_style = Style { color: :cyan, bold: true }
+
+pub fn show(edit app: App) {
+  ui.with_size((width, height) => {
+    app.viewport.follow(focus(app), width, height)
+    ui.canvas((edit frame) => draw(edit frame, app))
+  })
+}
+
+// Returns the part of the picture to keep in view.
+fn focus(app: App) -> Rect {
+  if app.node() is some(node) { return app.sheet.layout.boxes[node] }
+  app.sheet.layout.slot(app.cursor)
+}
+
+fn draw(edit frame: Frame, app: App) {
+  var marks = Marks {}
+  if app.node() is some(node) { marks.boxes[node] = Style { ..cursor_style, reverse: true } }
+  picture.draw(edit frame, app.sheet.diagram, app.sheet.layout, app.viewport.origin, marks)
+  if app.node() is none { draw_empty_cursor(edit frame, app) }
+  draw_scroll_hints(edit frame, app)
+}
+
+// Only the corners are drawn, since an arrow may pass through an empty place.
+fn draw_empty_cursor(edit frame: Frame, app: App) {
+  slot = app.sheet.layout.slot(app.cursor)
+  (left, top) = (slot.x - app.viewport.origin.x, slot.y - app.viewport.origin.y)
+  (right, bottom) = (left + slot.width - 1, top + slot.height - 1)
+  frame.put(left, top, "▛", cursor_style)
+  frame.put(right, top, "▜", cursor_style)
+  frame.put(left, bottom, "▙", cursor_style)
+  frame.put(right, bottom, "▟", cursor_style)
+}
+
+// Points to each side where the picture goes on.
+fn draw_scroll_hints(edit frame: Frame, app: App) {
+  (width, height) = app.sheet.layout.size()
+  origin = app.viewport.origin
+  var sides = ""
+  if origin.x > 0 { sides += "←" }
+  if origin.y > 0 { sides += "↑" }
+  if origin.y + frame.rows < height { sides += "↓" }
+  if origin.x + frame.columns < width { sides += "→" }
+  if sides.is_empty() { return }
+
+  hint = " more {sides}"
+  frame.put(frame.columns - hint.char_count(), frame.rows - 1, hint, Style { dim: true })
+}
