@@ -1,7 +1,11 @@
 // The state of the editor, and what the user can do to it. There are no ports here.
 import ./diagram { Coordinate, Diagram, Place }
+import ./flight { Flight }
 import ./sheet { Sheet }
 import ./viewport { Viewport }
+
+// The sample whose path is lit, as its position in the sheet's traces.
+pub data Lit { sample: Size, flight: Flight }
 
 pub data App {
   title: Text,
@@ -9,6 +13,7 @@ pub data App {
   sheet: Frozen<Sheet>,
   cursor: Place = Place { column: 0, row: 0 },
   viewport: Viewport = Viewport {},
+  lit: Lit? = none,
 }
 
 pub fn App.new(title: Str, diagram: Diagram) -> App {
@@ -26,4 +31,18 @@ pub fn App.move_cursor(edit self, columns: Int, rows: Int) {
   column = Coordinate.of(@cursor.column + columns) else return
   row = Coordinate.of(@cursor.row + rows) else return
   @cursor = Place { column, row }
+}
+
+// Sends the sample that's so many after the lit one, going round at the ends of the list.
+pub fn App.send(edit self, offset: Int) {
+  count = @sheet.traces.size
+  if count == 0 { return }
+  sample = (if @lit is some(lit) { lit.sample + offset } else { min(offset, 0) }).floor_mod(count)
+  @lit = Lit { sample, flight: Flight.new(@sheet.traces[sample]) }
+}
+
+pub fn App.is_in_flight(self) -> Bool { @lit is some(lit) and not lit.flight.has_landed() }
+
+pub fn App.fly_one_hop(edit self) {
+  if edit @lit is some(lit) { lit.flight.step(@sheet.diagram, @sheet.traces[lit.sample]) }
 }

@@ -21,11 +21,19 @@ fn focus(app: App) -> Rect {
 }
 
 fn draw(edit frame: Frame, app: App) {
-  var marks = Marks {}
-  if app.node() is some(node) { marks.boxes[node] = Style { ..cursor_style, reverse: true } }
+  var marks = lighting(app)
+  if app.node() is some(node) {
+    marks.boxes[node] = Style { ..(marks.boxes.get(node) else cursor_style), reverse: true }
+  }
+
   picture.draw(edit frame, app.sheet.diagram, app.sheet.layout, app.viewport.origin, marks)
   if app.node() is none { draw_empty_cursor(edit frame, app) }
   draw_scroll_hints(edit frame, app)
+}
+
+fn lighting(app: App) -> Marks {
+  lit = app.lit else return Marks {}
+  lit.flight.marks(app.sheet.diagram, app.sheet.traces[lit.sample])
 }
 
 // Only the corners are drawn, since an arrow may pass through an empty place.

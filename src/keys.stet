@@ -19,7 +19,16 @@ fn cursor_keys(edit app: App) {
   }
 }
 
+fn sample_keys(edit app: App) {
+  if app.sheet.traces.is_empty() { return }
+  if ui.is_pressed(:char(' '), help: "send") or ui.is_pressed(:char(']')) { app.send(1) }
+  if ui.is_pressed(:char('[')) { app.send(-1) }
+  if ui.is_pressed(:char('.')) { app.send(0) }
+}
+
 pub fn handle(edit app: App) {
   cursor_keys(edit app)
+  sample_keys(edit app)
+  if ui.is_pressed(:escape) { app.lit = none }
   if ui.is_pressed(:char('q'), help: "quit") { ui.quit() }
 }

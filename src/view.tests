@@ -48,3 +48,47 @@ test "a screen of any size can be drawn" (columns: u8, rows: u8) {
   var editor = Editor(shop(), (Int(columns), Int(rows)))
   expect editor.press("ljj").lines().size <= rows
 }
+
+// Returns the screen once the sample that these keys send has landed.
+fn Editor.send(edit self, keys: Str) -> Text {
+  _ = @press(keys)
+  while @app.is_in_flight() {
+    @session.advance(hop_time)
+    _ = @frame()
+  }
+
+  @frame().text()
+}
+
+test "the list says where each sample goes" {
+  var editor = Editor(shop())
+  screen = editor.press("")
+  expect screen.contains("5 samples: 3 delivered, 1 duplicated, 1 dropped, 1 in a loop")
+  expect screen.contains("shop: order.eu.paid   ► billing  ► europe (2 copies)")
+  expect screen.contains("shop: refund.eu.due   ↻ loop orders → retry → orders")
+  expect screen.contains("shop: login           ✗ dropped at shop")
+}
+
+test "Space sends each sample in turn and lights its path, and Esc puts the light out" {
+  var editor = Editor(shop())
+  expect not editor.press(" ").contains("━")
+  expect editor.send("").contains("┝━ order.*.paid ━")
+  expect editor.send(" ").contains("╚ ×2 ═")
+  expect editor.send(" ").contains("┝╍ (fallback) ╍")
+  expect editor.send(" ").count("└ loop ─") == 2
+  expect editor.send(" ").contains("╰ dropped ╯")
+  expect editor.send(" ").contains("▸ shop: order.us.paid")
+  expect editor.send("[.").contains("▸ shop: login")
+  expect not editor.press("\x1b").contains("▸")
+}
+
+test "the list scrolls to the sample that's lit" {
+  var editor = Editor(sketch(["publisher p 0 0 a b c d e f g h"]))
+  expect not editor.press("").contains("p: h") and editor.press("[").contains("▸ p: h")
+}
+
+test "the box under the cursor says what gets to it" {
+  var editor = Editor(shop())
+  expect editor.press("").contains("shop sends order.us.paid, order.eu.paid, order.eu, refund")
+  expect editor.press("llj").contains("europe gets order.eu.paid (2 copies)\n")
+}
