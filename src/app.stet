@@ -1,11 +1,18 @@
 // The state of the editor, and what the user can do to it. There are no ports here.
-import ./diagram { Coordinate, Diagram, Place }
+part editing
+
+import unicode
+import ./diagram { Coordinate, Diagram, Kind, Place, Refusal }
 import ./flight { Flight }
 import ./sheet { Sheet }
+import ./topics
 import ./viewport { Viewport }
 
 // The sample whose path is lit, as its position in the sheet's traces.
 pub data Lit { sample: Size, flight: Flight }
+
+// A message that's shown until the next key.
+pub data Notice { text: Text, is_problem: Bool = false }
 
 pub data App {
   title: Text,
@@ -14,6 +21,11 @@ pub data App {
   cursor: Place = Place { column: 0, row: 0 },
   viewport: Viewport = Viewport {},
   lit: Lit? = none,
+  mode: Mode = :browsing,
+  answer: Text = "",
+  notice: Notice? = none,
+  past: List<Version> = [],
+  future: List<Version> = [],
 }
 
 pub fn App.new(title: Str, diagram: Diagram) -> App {

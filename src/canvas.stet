@@ -22,6 +22,7 @@ fn focus(app: App) -> Rect {
 
 fn draw(edit frame: Frame, app: App) {
   var marks = lighting(app)
+  if app.mode is :moving(node) { marks.boxes[node] = cursor_style }
   if app.node() is some(node) {
     marks.boxes[node] = Style { ..(marks.boxes.get(node) else cursor_style), reverse: true }
   }

@@ -26,9 +26,52 @@ fn sample_keys(edit app: App) {
   if ui.is_pressed(:char('.')) { app.send(0) }
 }
 
-pub fn handle(edit app: App) {
+fn empty_place_keys(edit app: App) {
+  if ui.is_pressed(:char('p'), help: "publisher") { app.ask(:new_box(:publisher)) }
+  if ui.is_pressed(:char('r'), help: "router") { app.ask(:new_box(:router)) }
+  if ui.is_pressed(:char('u'), help: "queue") { app.ask(:new_box(:queue)) }
+}
+
+fn box_keys(edit app: App, node: Size) {
+  kind = app.sheet.diagram.nodes[node].kind
+  if kind is :publisher and ui.is_pressed(:char('t'), help: "topics") { app.ask(:samples(node)) }
+  if ui.is_pressed(:enter, help: "name") { app.ask(:name(node)) }
+  if ui.is_pressed(:char('m'), help: "move") { app.mode = :moving(node) }
+  if is_delete_pressed() { app.remove_box(node) }
+  if "pru".chars.any(letter => ui.is_pressed(:char(letter))) {
+    app.warn("move to an empty place to add a box")
+  }
+}
+
+fn is_delete_pressed() -> Bool {
+  ui.is_pressed(:char('x'), help: "delete") or ui.is_pressed(:delete)
+}
+
+fn browsing_keys(edit app: App) {
   cursor_keys(edit app)
+  if app.node() is some(node) { box_keys(edit app, node) } else { empty_place_keys(edit app) }
   sample_keys(edit app)
   if ui.is_pressed(:escape) { app.lit = none }
+  if ui.is_pressed(:char('z')) { app.undo() }
+  if ui.is_pressed(:char('y')) { app.redo() }
   if ui.is_pressed(:char('q'), help: "quit") { ui.quit() }
+}
+
+pub fn handle(edit app: App) {
+  ui.intercept_keys(_ => {
+    app.notice = none
+    false
+  })
+
+  match app.mode {
+    :browsing => return browsing_keys(edit app)
+    :moving(node) => {
+      cursor_keys(edit app)
+      if ui.is_pressed(:enter, help: "put it here") { app.put_down(node) }
+    }
+    // The text input has its own keys.
+    :asking(_) => {}
+  }
+
+  if ui.is_pressed(:escape, help: "cancel") { app.mode = :browsing }
 }

@@ -1,24 +1,56 @@
 // What the screen shows.
 import extra/term_ui as ui
 import extra/tui { Style }
-import ./app { App }
+import ./app { App, Question }
 import ./canvas
 import ./keys
 import ./results
 
 const hop_time = 250ms
+const prompt_style = Style { color: :cyan, bold: true }
 
 // This runs again after every key or timer, so it changes the diagram only inside a handler.
 pub fn show(edit app: App) {
   ui.label(" {app.title}", style: Style { reverse: true })
   canvas.show(edit app)
   results.sample_list(app)
-  status_line(app)
+  status_line(edit app)
   keys.handle(edit app)
   ui.key_help()
   if app.is_in_flight() and ui.every("hop", hop_time) { app.fly_one_hop() }
 }
 
-fn status_line(app: App) {
-  ui.label(if app.node() is some(node) { results.box_summary(app.sheet.value, node) } else { "" })
+fn status_line(edit app: App) {
+  if app.notice is some(notice) {
+    ui.label(notice.text, style: Style { color: if notice.is_problem { :red } else { :green } })
+  }
+
+  match app.mode {
+    :browsing => if app.notice is none { ui.label(cursor_summary(app)) }
+    :moving(node) => {
+      ui.label(
+        "Move the cursor to a new place for {app.sheet.diagram.nodes[node].name}.",
+        style: prompt_style,
+      )
+    }
+    :asking(question) => ui.row(gap: 1, () => {
+      (prompt, example) = wording(question)
+      ui.label(prompt, style: prompt_style)
+      if ui.text_input("answer", edit app.answer, placeholder: example) { app.submit(question) }
+    })
+  }
+}
+
+fn cursor_summary(app: App) -> Text {
+  if app.node() is some(node) { return results.box_summary(app.sheet.value, node) }
+  "The arrow keys move the cursor. Add a box here with p, r or u."
+}
+
+// Returns the prompt, and a hint to show while there's no answer.
+fn wording(question: Question) -> (Text, Text) {
+  match question {
+    :new_box(kind) => ("Name of the new {kind.name}:", "")
+    :name(_) => ("Name:", "")
+    :samples(_) => ("Sample topics:", "such as order.eu.paid order.us.paid")
+  }
 }

@@ -92,3 +92,54 @@ test "the box under the cursor says what gets to it" {
   expect editor.press("").contains("shop sends order.us.paid, order.eu.paid, order.eu, refund")
   expect editor.press("llj").contains("europe gets order.eu.paid (2 copies)\n")
 }
+
+fn Editor.diagram(self) -> Diagram { @app.sheet.diagram }
+
+const erase_line = "\x15"
+
+test "boxes are placed at the cursor, and a new publisher asks for its samples" {
+  var editor = Editor(Diagram.new())
+  _ = editor.press("p shop \ra.b, c\rlrquick\rljuq\r")
+  expect editor.diagram() == sketch(["publisher shop 0 0 a.b c", "router quick 1 0", "queue q 2 1"])
+  expect not editor.session.has_quit()
+  expect editor.press("r").contains("move to an empty place")
+}
+
+test "an answer that's refused stays to be corrected, and Esc drops it" {
+  var editor = Editor(shop())
+  screen = editor.press("jubilling\r")
+  expect screen.contains("another box has that name\nName of the new queue: billing")
+  expect not editor.press("2").contains("another box")
+  expect editor.press("\x1bkt a..b\r").contains(`"a..b" needs a word`)
+  _ = editor.press("\x1b")
+  expect editor.diagram() == shop() and editor.app.past.is_empty()
+}
+
+test "a box can be renamed, moved and deleted" {
+  var editor = Editor(sketch(["router a 0 0", "queue b 1 0", "a > b x"]))
+  expect editor.press("\r{erase_line}c\rml\r").contains("another box is in that place")
+  _ = editor.press("j\r")
+  expect editor.diagram() == sketch(["router c 1 1", "queue b 1 0", "c > b x"])
+  _ = editor.press("x")
+  expect editor.diagram() == sketch(["queue b 1 0"])
+}
+
+test "undo and redo go back to where the change was, and a new edit ends redo" {
+  var editor = Editor(shop())
+  _ = editor.press("lxjjj")
+  without_orders = editor.diagram()
+  _ = editor.press("z")
+  expect editor.diagram() == shop() and editor.highlighted().has("orders")
+  expect editor.press("z").contains("nothing to undo")
+  _ = editor.press("y")
+  expect editor.diagram() == without_orders
+  expect editor.press("zhxy").contains("nothing to redo")
+}
+
+test "the lit sample follows an edit at once, and goes out if it's removed" {
+  var editor = Editor(shop())
+  _ = editor.send(" ")
+  screen = editor.press("lx")
+  expect screen.contains("╰ dropped ╯") and screen.contains("▸ shop: order.us.paid   ✗ dropped")
+  expect not editor.press("ht{erase_line}other\r").contains("▸")
+}

@@ -1,0 +1,95 @@
+// The edits that a user can make, and the questions that they ask along the way.
+part of app
+
+pub type Mode =
+  | browsing
+  // The cursor is choosing a new place for this box.
+  | moving(node: Size)
+  // The answer so far is in `App.answer`.
+  | asking(Question)
+
+pub type Question = new_box(Kind) | name(node: Size) | samples(node: Size)
+
+// A diagram as it was, and where the cursor was when it changed.
+pub data Version { diagram: Frozen<Diagram>, cursor: Place }
+
+// Applies an edit as one step of the history. If the edit fails, nothing changes.
+fn App.change<E>(edit self, apply: fn(edit Diagram) fails E) {
+  var diagram = copy @sheet.diagram
+  apply(edit diagram)
+  @mode = :browsing
+  if diagram == @sheet.diagram { return }
+
+  @past.push(Version { diagram: Frozen.of(@sheet.diagram), cursor: @cursor })
+  @future.clear()
+  @replace_diagram(diagram)
+}
+
+// The lit sample stays lit if it's still there, so that an edit's effect on it is seen at once.
+fn App.replace_diagram(edit self, diagram: Diagram) {
+  before = replace(edit @sheet, Frozen.of(Sheet.new(diagram)))
+  sample = (@lit.take() else return).sample
+  trace = @sheet.traces.get(sample) else return
+  if trace.sample.topic == before.traces[sample].sample.topic {
+    @lit = Lit { sample, flight: Flight.landed(trace) }
+  }
+}
+
+pub fn App.undo(edit self) {
+  version = @past.pop() else return @warn("there's nothing to undo")
+  @future.push(@go_to(version))
+}
+
+pub fn App.redo(edit self) {
+  version = @future.pop() else return @warn("there's nothing to redo")
+  @past.push(@go_to(version))
+}
+
+// Returns the version that it leaves.
+fn App.go_to(edit self, version: Version) -> Version {
+  left = Version { diagram: Frozen.of(@sheet.diagram), cursor: version.cursor }
+  @replace_diagram(version.diagram.value)
+  @cursor = version.cursor
+  @viewport.follows_cursor = true
+  left
+}
+
+pub fn App.warn(edit self, message: Str) { @notice = Notice { text: message, is_problem: true } }
+
+pub fn App.ask(edit self, question: Question) {
+  @mode = :asking(question)
+  @answer = match question {
+    :new_box(_) => ""
+    :name(node) => @sheet.diagram.nodes[node].name
+    :samples(node) => @sheet.diagram.nodes[node].samples.map(topic => "{topic}").join(" ")
+  }
+}
+
+// An answer that's refused stays where it is, to be corrected.
+pub fn App.submit(edit self, question: Question) {
+  @apply_answer(question, unicode.trim(copy @answer)) catch e {
+    match e {
+      Refusal(refusal) => @warn(refusal.message)
+      topics.Invalid(invalid) => @warn("{invalid}")
+    }
+  }
+}
+
+fn App.apply_answer(edit self, question: Question, answer: Str) {
+  match question {
+    :new_box(kind) => {
+      place = @cursor
+      @change(diagram => diagram.add_node(answer, kind, place))
+      if kind is :publisher { @ask(:samples(@sheet.diagram.nodes.size - 1)) }
+    }
+    :name(node) => @change(diagram => diagram.rename(node, answer))
+    :samples(node) => @change(diagram => diagram.set_samples(node, topics.parse_list(answer)))
+  }
+}
+
+pub fn App.put_down(edit self, node: Size) {
+  place = @cursor
+  @change(diagram => diagram.move(node, place)) catch refusal { @warn(refusal.message) }
+}
+
+pub fn App.remove_box(edit self, node: Size) { @change(diagram => diagram.remove_node(node)) }
