@@ -2,7 +2,7 @@
 part editing
 
 import unicode
-import ./diagram { Coordinate, Diagram, Kind, Place, Refusal }
+import ./diagram { Arrow, Coordinate, Diagram, Kind, Label, Place, Refusal }
 import ./flight { Flight }
 import ./sheet { Sheet }
 import ./topics
@@ -39,6 +39,7 @@ pub fn App.node(self) -> Size? { @sheet.diagram.node_at(@cursor) }
 
 // The cursor stops at the edge of the sheet.
 pub fn App.move_cursor(edit self, columns: Int, rows: Int) {
+  if @mode is :on_arrow(_) { @mode = :browsing }
   @viewport.follows_cursor = true
   column = Coordinate.of(@cursor.column + columns) else return
   row = Coordinate.of(@cursor.row + rows) else return

@@ -1,9 +1,10 @@
 // The part of the screen that shows the picture and the cursor.
+import unicode
 import extra/term_ui as ui
 import extra/tui { Frame, Style }
 import ./app { App }
 import ./layout { Rect }
-import ./picture { Marks }
+import ./picture { Ink, Marks }
 
 const cursor_style = Style { color: :cyan, bold: true }
 
@@ -16,14 +17,25 @@ pub fn show(edit app: App) {
 
 // Returns the part of the picture to keep in view.
 fn focus(app: App) -> Rect {
+  if app.picked_arrow() is some(arrow) {
+    tail = app.sheet.layout.wires[arrow].points[0]
+    width = unicode.display_width("{app.sheet.diagram.arrows[arrow].label}")
+    return Rect { x: tail.x, y: tail.y, width, height: 1 }
+  }
+
   if app.node() is some(node) { return app.sheet.layout.boxes[node] }
   app.sheet.layout.slot(app.cursor)
 }
 
 fn draw(edit frame: Frame, app: App) {
   var marks = lighting(app)
-  if app.mode is :moving(node) { marks.boxes[node] = cursor_style }
-  if app.node() is some(node) {
+  if app.mode is :moving(node) | :linking(node) | :asking(:new_arrow(node, _)) {
+    marks.boxes[node] = cursor_style
+  }
+
+  if app.picked_arrow() is some(arrow) {
+    marks.arrows[arrow] = Ink { style: Style { ..cursor_style, reverse: true }, is_heavy: true }
+  } else if app.node() is some(node) {
     marks.boxes[node] = Style { ..(marks.boxes.get(node) else cursor_style), reverse: true }
   }
 

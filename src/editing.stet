@@ -5,10 +5,19 @@ pub type Mode =
   | browsing
   // The cursor is choosing a new place for this box.
   | moving(node: Size)
+  // The cursor is choosing where an arrow from this box ends.
+  | linking(from: Size)
+  // One of the arrows that leave the box under the cursor is picked.
+  | on_arrow(arrow: Size)
   // The answer so far is in `App.answer`.
   | asking(Question)
 
-pub type Question = new_box(Kind) | name(node: Size) | samples(node: Size)
+pub type Question =
+  | new_box(Kind)
+  | name(node: Size)
+  | samples(node: Size)
+  | new_arrow(from: Size, to: Size)
+  | label(arrow: Size)
 
 // A diagram as it was, and where the cursor was when it changed.
 pub data Version { diagram: Frozen<Diagram>, cursor: Place }
@@ -59,7 +68,12 @@ pub fn App.warn(edit self, message: Str) { @notice = Notice { text: message, is_
 pub fn App.ask(edit self, question: Question) {
   @mode = :asking(question)
   @answer = match question {
-    :new_box(_) => ""
+    :new_box(_) | :new_arrow(_, _) => ""
+    :label(arrow) => if @sheet.diagram.arrows[arrow].label is :pattern(pattern) {
+      "{pattern}"
+    } else {
+      ""
+    }
     :name(node) => @sheet.diagram.nodes[node].name
     :samples(node) => @sheet.diagram.nodes[node].samples.map(topic => "{topic}").join(" ")
   }
@@ -84,7 +98,14 @@ fn App.apply_answer(edit self, question: Question, answer: Str) {
     }
     :name(node) => @change(diagram => diagram.rename(node, answer))
     :samples(node) => @change(diagram => diagram.set_samples(node, topics.parse_list(answer)))
+    :new_arrow(from, to) =>
+      @change(diagram => diagram.add_arrow(Arrow { from, to, label: typed_label(answer) }))
+    :label(arrow) => @change(diagram => diagram.relabel(arrow, typed_label(answer)))
   }
+}
+
+fn typed_label(answer: Str) -> Label {
+  if answer.is_empty() { :fallback } else { Label.parse(answer) }
 }
 
 pub fn App.put_down(edit self, node: Size) {
@@ -93,3 +114,32 @@ pub fn App.put_down(edit self, node: Size) {
 }
 
 pub fn App.remove_box(edit self, node: Size) { @change(diagram => diagram.remove_node(node)) }
+
+pub fn App.start_arrow(edit self, from: Size) {
+  @sheet.diagram.check_source(from) catch refusal { return @warn(refusal.message) }
+  @mode = :linking(from)
+}
+
+pub fn App.end_arrow(edit self, from: Size) {
+  to = @node() else return @warn("an arrow has to end at a box")
+  @sheet.diagram.check_target(to) catch refusal { return @warn(refusal.message) }
+  @ask(:new_arrow(from, to))
+}
+
+// Picks the next arrow down the side of the box under the cursor, or the box after its last arrow.
+pub fn App.pick_next_arrow(edit self) {
+  node = @node() else return
+  exits = @sheet.diagram.exits(node).sorted_by(arrow => @sheet.layout.wires[arrow].points[0].y)
+  if exits.is_empty() { return @warn("no arrow leaves this box") }
+
+  next = if @mode is :on_arrow(arrow) and exits.find(arrow) is some(at) { at + 1 } else { 0 }
+  @mode = if exits.get(next) is some(exit) { :on_arrow(exit) } else { :browsing }
+  @viewport.follows_cursor = true
+}
+
+// Returns the arrow that's picked, or whose label is being typed.
+pub fn App.picked_arrow(self) -> Size? {
+  if @mode is :on_arrow(arrow) | :asking(:label(arrow)) { arrow } else { none }
+}
+
+pub fn App.remove_arrow(edit self, arrow: Size) { @change(diagram => diagram.remove_arrow(arrow)) }

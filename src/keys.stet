@@ -34,6 +34,11 @@ fn empty_place_keys(edit app: App) {
 
 fn box_keys(edit app: App, node: Size) {
   kind = app.sheet.diagram.nodes[node].kind
+  if ui.is_pressed(:char('a'), help: if kind is :queue { "" } else { "arrow" }) {
+    app.start_arrow(node)
+  }
+
+  if ui.is_pressed(:tab, help: if kind is :queue { "" } else { "pick" }) { app.pick_next_arrow() }
   if kind is :publisher and ui.is_pressed(:char('t'), help: "topics") { app.ask(:samples(node)) }
   if ui.is_pressed(:enter, help: "name") { app.ask(:name(node)) }
   if ui.is_pressed(:char('m'), help: "move") { app.mode = :moving(node) }
@@ -68,6 +73,16 @@ pub fn handle(edit app: App) {
     :moving(node) => {
       cursor_keys(edit app)
       if ui.is_pressed(:enter, help: "put it here") { app.put_down(node) }
+    }
+    :linking(from) => {
+      cursor_keys(edit app)
+      if ui.is_pressed(:enter, help: "end it here") { app.end_arrow(from) }
+    }
+    :on_arrow(arrow) => {
+      cursor_keys(edit app)
+      if ui.is_pressed(:tab, help: "next arrow") { app.pick_next_arrow() }
+      if ui.is_pressed(:enter, help: "label") { app.ask(:label(arrow)) }
+      if is_delete_pressed() { app.remove_arrow(arrow) }
     }
     // The text input has its own keys.
     :asking(_) => {}

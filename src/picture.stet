@@ -4,7 +4,8 @@ import extra/tui { Frame, Style }
 import ./diagram { Diagram, Kind, Label, Node }
 import ./layout { Layout, Point, Rect, Wire }
 
-// A heavy line stands out even on a terminal that has no colors.
+// A heavy line stands out even on a terminal that has no colors. Reverse video is only used for
+// the text of a label or a name.
 pub data Ink { style: Style = Style {}, is_heavy: Bool = false }
 
 // How to pick out some of the arrows and boxes. A note goes in a box's bottom border.
@@ -52,10 +53,11 @@ pub fn draw(edit frame: Frame, diagram: Diagram, layout: Layout, origin: Point, 
       points = layout.wires[at].points.map(p => Point { x: p.x - origin.x, y: p.y - origin.y })
       ink = marks.arrows.get(at) else Ink {}
       pen = arrow_pen(arrow.label is :fallback, ink.is_heavy)
+      line = Style { ..ink.style, reverse: false }
       if is_upright {
-        draw_jogs(edit frame, points, pen, ink.style)
+        draw_jogs(edit frame, points, pen, line)
       } else {
-        draw_runs(edit frame, points, pen, ink.style)
+        draw_runs(edit frame, points, pen, line)
         draw_ends(edit frame, points, arrow.label, ink)
       }
     }
@@ -113,10 +115,11 @@ fn corner(pen: Pen, at: Point, beside: Point, above_or_below: Point) -> Str {
 }
 
 fn draw_ends(edit frame: Frame, points: [Point], label: Label, ink: Ink) {
+  line = Style { ..ink.style, reverse: false }
   (tail, head) = (points[0], points[points.size - 1])
-  frame.put(tail.x, tail.y, if ink.is_heavy { "┝" } else { "├" }, ink.style)
+  frame.put(tail.x, tail.y, if ink.is_heavy { "┝" } else { "├" }, line)
   frame.put(tail.x + 2, tail.y, " {label} ", ink.style)
-  frame.put(head.x, head.y, "►", ink.style)
+  frame.put(head.x, head.y, "►", line)
 }
 
 // A frame holds every cell, so a large picture is drawn this many lines at a time.

@@ -65,5 +65,17 @@ pub fn box_summary(sheet: Sheet, node: Size) -> Text {
   }
 
   verb = if box.kind is :publisher { "sends" } else { "gets" }
-  "{box.name} {verb} {if topics.is_empty() { "no sample" } else { topics.join(", ") }}"
+  "{box.name} {verb} {listed(topics)}"
+}
+
+// Says which samples go along this arrow.
+pub fn arrow_summary(sheet: Sheet, at: Size) -> Text {
+  arrow = sheet.diagram.arrows[at]
+  topics =
+    sheet.traces.filter_map(trace => if trace.lit[at] { "{trace.sample.topic}" } else { none })
+  "{arrow.label} to {sheet.diagram.nodes[arrow.to].name} carries {listed(topics)}"
+}
+
+fn listed(topics: [Text]) -> Text {
+  if topics.is_empty() { "no sample" } else { topics.join(", ") }
 }

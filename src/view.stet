@@ -33,6 +33,11 @@ fn status_line(edit app: App) {
         style: prompt_style,
       )
     }
+    :linking(from) => ui.label(
+      "Move the cursor to where the arrow from {app.sheet.diagram.nodes[from].name} ends.",
+      style: prompt_style,
+    )
+    :on_arrow(arrow) => ui.label(results.arrow_summary(app.sheet.value, arrow))
     :asking(question) => ui.row(gap: 1, () => {
       (prompt, example) = wording(question)
       ui.label(prompt, style: prompt_style)
@@ -52,5 +57,7 @@ fn wording(question: Question) -> (Text, Text) {
     :new_box(kind) => ("Name of the new {kind.name}:", "")
     :name(_) => ("Name:", "")
     :samples(_) => ("Sample topics:", "such as order.eu.paid order.us.paid")
+    :new_arrow(_, _) | :label(_) =>
+      ("Label:", "a pattern such as order.*.paid, or nothing for a fallback")
   }
 }

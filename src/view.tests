@@ -1,5 +1,6 @@
 // A Session runs the view with no terminal.
 import ./diagram { Diagram, Place }
+import ./saved
 import ./sketches { shop, sketch }
 
 data Editor { app: App, session: ui.Session }
@@ -142,4 +143,57 @@ test "the lit sample follows an edit at once, and goes out if it's removed" {
   screen = editor.press("lx")
   expect screen.contains("╰ dropped ╯") and screen.contains("▸ shop: order.us.paid   ✗ dropped")
   expect not editor.press("ht{erase_line}other\r").contains("▸")
+}
+
+test "an arrow is drawn from one box to another, and one with no label is a fallback" {
+  var editor = Editor(sketch(["router a 0 0", "queue b 1 0"]))
+  _ = editor.press("al\rx.*\rha\r\r")
+  expect editor.diagram() == sketch(["router a 0 0", "queue b 1 0", "a > b x.*", "a > a else"])
+}
+
+test "an arrow needs two ends that can have one, and a valid label" {
+  var editor = Editor(shop())
+  expect editor.press("a\r").contains("can't end at a publisher")
+  expect editor.press("j\r").contains("has to end at a box")
+  expect editor.press("l\rorder.#\r").contains("the only wildcard is *")
+  expect editor.press("\x1bla").contains("can't leave a queue")
+  expect editor.press("\t").contains("no arrow leaves this box")
+  expect editor.diagram() == shop()
+}
+
+test "Tab picks a box's arrows from the top down, and says what each carries" {
+  var editor = Editor(shop())
+  expect editor.press("l\t")
+    .contains("order.*.paid to billing carries order.us.paid, order.eu.paid")
+  for label in ["(fallback)", "order.eu.*", "*.eu.paid", "orders"] {
+    _ = editor.press("\t")
+    expect editor.highlighted().has(label)
+  }
+}
+
+test "a picked arrow can be relabeled or deleted" {
+  var editor = Editor(shop())
+  expect editor.press("\t\r").contains("Label: *.*.*")
+  expect editor.press("{erase_line}login\r\t").contains("login to orders carries login")
+  _ = editor.press("x")
+  expect editor.diagram().arrows == shop().arrows[1..]
+}
+
+const some_keys: List<Text> = [
+  "h", "j", "k", "l", "l", "J", "L", "\r", "\r", "\t", "\x1b", "a", "m", "x", "z", "y", " ", "[",
+  "t", "r", "ua\r", "pb\rb\r", "rc\r", "al\r*\r", "aj\r\r", "\tx",
+]
+
+test "whatever is typed, the diagram can be saved, and undo gets back to the start" (
+  choices: List<u8>,
+) {
+  var editor = Editor(shop())
+  for choice in choices {
+    editor.session.advance(hop_time)
+    _ = editor.press(some_keys[choice % some_keys.size])
+    expect saved.decode(saved.encode(editor.diagram())) == editor.diagram()
+  }
+
+  _ = editor.press("\x1b{"z".repeat(editor.app.past.size)}")
+  expect editor.diagram() == shop()
 }
