@@ -26,6 +26,10 @@ pub data App {
   notice: Notice? = none,
   past: List<Version> = [],
   future: List<Version> = [],
+  // These are how the editor asks for its files to be written, and hears of a save that failed.
+  is_unsaved: Bool = false,
+  save_problem: Text? = none,
+  wants_export: Bool = false,
 }
 
 pub fn App.new(title: Str, diagram: Diagram) -> App {

@@ -36,6 +36,7 @@ fn App.change<E>(edit self, apply: fn(edit Diagram) fails E) {
 
 // The lit sample stays lit if it's still there, so that an edit's effect on it is seen at once.
 fn App.replace_diagram(edit self, diagram: Diagram) {
+  @is_unsaved = true
   before = replace(edit @sheet, Frozen.of(Sheet.new(diagram)))
   sample = (@lit.take() else return).sample
   trace = @sheet.traces.get(sample) else return

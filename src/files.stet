@@ -6,19 +6,55 @@ import ./saved
 
 pub data Paths { diagram: Path, document: Path }
 
-pub type Failure = unreadable(reason: Text) | same_file
+pub type Failure = unreadable(reason: Text) | same_file | changed_elsewhere
 
 pub Failure is Shown {
   fn text(self) -> Text {
     match self {
       :unreadable(reason) => "that file isn't a diagram: {reason}"
       :same_file => "the export would overwrite the diagram"
+      :changed_elsewhere => "another program has changed the file"
     }
   }
 }
 
-pub fn read_diagram(path: Path) -> Diagram {
-  saved.decode(io.read(path)) catch saved.Unreadable(e) { fail Failure.unreadable(e.reason) }
+fn decode(contents: [u8]) -> Diagram {
+  saved.decode(contents) catch saved.Unreadable(e) { fail Failure.unreadable(e.reason) }
+}
+
+pub fn read_diagram(path: Path) -> Diagram { decode(io.read(path)) }
+
+// A diagram's file while it's being edited.
+pub type OpenFile {
+  // What the file may hold if nobody else has changed it. There can be several, because a save that
+  // fails may still have been written.
+  own_contents: Frozen<List<List<u8>>>,
+}
+
+// A file that's missing is an empty diagram, and isn't created until that's changed.
+pub fn open(path: Path) -> (OpenFile, Diagram) {
+  contents = io.read(path) catch io.Error { reason: :missing, .. } {
+    return (OpenFile { own_contents: Frozen.of([]) }, Diagram.new())
+  }
+
+  (OpenFile { own_contents: Frozen.of([contents]) }, decode(contents))
+}
+
+// The screen is frozen while a save waits for another editor's.
+const max_wait = 2s
+
+pub fn OpenFile.save(edit self, path: Path, diagram: Diagram) {
+  contents = saved.encode(diagram).into_bytes()
+  @own_contents.edit_value(all => { _ = all.push_unique(contents) })
+  io.update(path, wait: max_wait, found => {
+    if found is some(bytes) and not @own_contents.value.any(own => own == bytes) {
+      fail Failure.changed_elsewhere
+    }
+
+    copy contents
+  })
+
+  @own_contents = Frozen.of([contents])
 }
 
 pub fn export(paths: Paths, diagram: Diagram) {

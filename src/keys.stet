@@ -59,6 +59,7 @@ fn browsing_keys(edit app: App) {
   if ui.is_pressed(:escape) { app.lit = none }
   if ui.is_pressed(:char('z')) { app.undo() }
   if ui.is_pressed(:char('y')) { app.redo() }
+  if ui.is_pressed(:char('e'), help: "export") { app.wants_export = true }
   if ui.is_pressed(:char('q'), help: "quit") { ui.quit() }
 }
 

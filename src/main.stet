@@ -1,17 +1,12 @@
 // routemap DIAGRAM [--out FILE] [--export | --check]
 import cli
 import io
-import screen_io { ScreenIo }
 import system
-import terminal
-import extra/term_ui as ui
-import ./app { App }
-import ./diagram { Diagram }
+import ./editor
 import ./files { Paths }
-import ./view
 
 // Draws publishers, routing points and queues, and shows where each sample topic goes. DIAGRAM is
-// a JSON file.
+// a JSON file, which is saved as it changes, and is created if it's missing.
 data Options {
   diagram: cli.File,
   out: cli.File?,  // where to export (NAME.routing.txt in this folder, for NAME.json)
@@ -21,34 +16,8 @@ data Options {
 
 Options is cli.Cli { diagram as "DIAGRAM", out as "-o --out" }
 
-// How long the program has to finish after a signal such as SIGTERM.
-const time_to_stop = 5s
-
-// Without Alt, a key that's typed just after Esc isn't lost.
-const screen_options = ui.Options { uses_mouse: false, uses_alt: false }
-
-// Takes over the terminal, runs the view until it ends, and then puts the terminal back.
-fn run_on_screen(edit app: App) -> ui.Ending {
-  (ending, received) = terminal.full_screen(time_to_stop, screen => with ScreenIo = screen.io() {
-    ui.run(edit app, screen_options, (edit draft, edit provider) => with ui.View = edit provider {
-      view.show(edit draft)
-    })
-  })
-
-  // If a signal stopped the program, it exits by that signal once main has returned.
-  if received is some(signal) { Signals.exit_with_signal(signal) }
-  ending
-}
-
 fn edit_on_screen(chosen: Paths) -> u8 {
-  diagram = files.read_diagram(chosen.diagram) catch io.Error { reason: :missing, .. } {
-    Diagram.new()
-  }
-
-  var app = App.new(chosen.diagram.display(), diagram)
-  ending = run_on_screen(edit app) catch e { return complain("can't use the terminal: {e}") }
-
-  match ending {
+  match editor.run(chosen) {
     :quit => 0
     :interrupted => 130  // as a shell reports Ctrl-C
   }

@@ -1,12 +1,14 @@
 // These tests run the real main on a simulated machine. Time is simulated, so waiting takes none.
+import tasks
 import extra/tui
 import server/scenarios {
   CommandResult, HostProcess, becomes_true, check_all_or_nothing, read_file, run_command,
-  start_command, write_file,
+  start_command, write_file, main_host, wait,
 }
+import ./diagram { Diagram }
 import ./report
 import ./saved
-import ./sketches { shop }
+import ./sketches { shop, sketch }
 
 fn with_shop(scene: fn()) {
   scenarios.run(main, autostart: false, files: [("shop.json", saved.encode(shop()))], scene)
@@ -105,5 +107,103 @@ test "it says so if there's no terminal" with scenarios {
   with_shop(() => {
     result = run_command("shop.json")
     expect result.exit_code == 2 and result.stderr.contains("can't use the terminal")
+  })
+}
+
+fn saved_diagram(path: Str) -> Diagram { saved.decode(read_file(path) else panic("it's missing")) }
+
+fn quit(app: HostProcess) -> Int? {
+  app.type_text("q")
+  app.wait_for_exit(10s)
+}
+
+test "a new diagram is drawn, saved and exported" with scenarios {
+  with_shop(() => {
+    app = open("new.json")
+    press(app, "pweb\rhit.home\rlulog\rhal\rhit.*\re", "Exported to ./new.routing.txt")
+    expect quit(app) == 0
+    expect saved_diagram("new.json")
+      == sketch(["publisher web 0 0 hit.home", "queue log 1 0", "web > log hit.*"])
+    expect run_command("new.json --check") == CommandResult {}
+  })
+}
+
+test "just looking writes nothing" with scenarios {
+  with_shop(() => {
+    by_hand = `{"boxes": [], "arrows": []}`
+    write_file("hand.json", by_hand)
+    expect quit(open("hand.json")) == 0 and read_file("hand.json") == by_hand
+    expect quit(open("new.json")) == 0 and read_file("new.json") is none
+  })
+}
+
+test "a file that isn't a diagram is left alone" with scenarios {
+  with_shop(() => {
+    write_file("list.txt", "milk")
+    expect start_command("list.txt", has_terminal: true).wait_for_exit(10s) == 2
+    expect read_file("list.txt") == "milk"
+  })
+}
+
+test "a change is saved at a hangup, and soon enough for a kill a second later" with scenarios {
+  with_shop(() => {
+    first = open("shop.json")
+    press(first, "juone\r", "one gets")
+    first.signal(:hup)
+    expect first.wait_for_exit(10s) == 129 and saved_diagram("shop.json").nodes.size == 7
+
+    second = open("shop.json")
+    press(second, "jjutwo\r", "two gets")
+    wait(1s)
+    second.signal(:kill)
+    expect saved_diagram("shop.json").nodes.size == 8
+  })
+}
+
+test "of two editors that change one file at once, one saves, and the other prints its diagram"
+    with scenarios {
+  with_shop(() => {
+    apps = [open("shop.json"), open("shop.json")]
+    exit_codes = tasks.map_index(2, at => {
+      apps[at].type_text("jufrom {at}\r")
+      wait(1s)
+      quit(apps[at])
+    })
+
+    (winner, loser) = if exit_codes[0] == 0 { (0, 1) } else { (1, 0) }
+    expect exit_codes[winner] == 0 and exit_codes[loser] == 2
+    expect saved_diagram("shop.json").nodes[6].name == "from {winner}"
+    expect apps[loser].terminal_output().contains("Not saved: another program has changed the file")
+    expect apps[loser].terminal_output().contains("\"name\": \"from {loser}\"")
+  })
+}
+
+test "a full disk is reported, and the save is made once there's room" with scenarios {
+  with_shop(() => {
+    app = open("shop.json")
+    main_host().edit_disk(disk => disk.free_bytes = 0)
+    press(app, "julate\r", "Not saved")
+    press(app, "e", "Not exported")
+    expect saved_diagram("shop.json") == shop()
+
+    main_host().edit_disk(disk => disk.free_bytes = 1 << 30)
+    expect becomes_true(10s, () => not screen(app).contains("Not saved"))
+    expect saved_diagram("shop.json").nodes.size == 7
+  })
+}
+
+test "whatever fails, the file holds a whole diagram, and a clean exit means it's the last"
+    with scenarios {
+  with_shop(() => {
+    app = open("shop.json")
+    exit_code = simulate(() => {
+      app.type_text("juone\r")
+      wait(1s)
+      app.type_text("jutwo\rq")
+      app.wait_for_exit(1m)
+    })
+
+    size = saved_diagram("shop.json").nodes.size
+    expect if exit_code == 0 { size == 8 } else { 6 <= size <= 8 }
   })
 }

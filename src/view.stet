@@ -11,13 +11,21 @@ const prompt_style = Style { color: :cyan, bold: true }
 
 // This runs again after every key or timer, so it changes the diagram only inside a handler.
 pub fn show(edit app: App) {
-  ui.label(" {app.title}", style: Style { reverse: true })
+  title_bar(app)
   canvas.show(edit app)
   results.sample_list(app)
   status_line(edit app)
   keys.handle(edit app)
   ui.key_help()
   if app.is_in_flight() and ui.every("hop", hop_time) { app.fly_one_hop() }
+}
+
+fn title_bar(app: App) {
+  if app.save_problem is some(problem) {
+    ui.label(" Not saved: {problem}", style: Style { color: :red, reverse: true, bold: true })
+  } else {
+    ui.label(" {app.title}", style: Style { reverse: true })
+  }
 }
 
 fn status_line(edit app: App) {
