@@ -63,3 +63,7 @@ pub fn App.is_in_flight(self) -> Bool { @lit is some(lit) and not lit.flight.has
 pub fn App.fly_one_hop(edit self) {
   if edit @lit is some(lit) { lit.flight.step(@sheet.diagram, @sheet.traces[lit.sample]) }
 }
+
+pub fn App.open_page(edit self, text: Str) {
+  @mode = :reading(Page { lines: Frozen.of(text.lines().map(line => Text(line))) })
+}

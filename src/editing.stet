@@ -9,8 +9,13 @@ pub type Mode =
   | linking(from: Size)
   // One of the arrows that leave the box under the cursor is picked.
   | on_arrow(arrow: Size)
+  // A page of text covers the picture.
+  | reading(Page)
   // The answer so far is in `App.answer`.
   | asking(Question)
+
+// `first_column` is how far the page has been scrolled sideways.
+pub data Page { lines: Frozen<List<Text>>, first_column: Size = 0 }
 
 pub type Question =
   | new_box(Kind)

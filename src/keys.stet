@@ -1,7 +1,31 @@
 // What each key does.
 import extra/term_ui as ui
 import extra/tui { Key }
-import ./app { App }
+import ./app { App, Page }
+import ./report
+
+const help = """
+  Anywhere on the sheet
+    arrows, h j k l   move the cursor (with Shift, scroll the picture)
+    Space or ], [     send the next or previous sample, and light its path
+    .  Esc            send the same sample again; put the light out
+    v  e              view the delivery tables; export them with the picture
+    z  y              undo; redo
+    q                 quit (changes are saved as they're made)
+  On an empty place
+    p  r  u           add a publisher, a router (routing point) or a queue
+  On a box
+    a                 start an arrow, then move to its target and press Enter
+    Tab               pick its next arrow, for Enter to relabel or x to delete
+    t                 edit a publisher's sample topics
+    Enter  m  x       rename, move or delete the box
+
+  A label is a dotted pattern such as order.*.paid, where * stands for exactly
+  one word. Every arrow that matches carries its own copy of the message.
+
+  An arrow with an empty label is a fallback. It's followed only when no
+  ordinary arrow from its box matches, so by itself it carries everything.
+  """
 
 table Direction | key: Key | letter: Char | capital: Char | x: Int | y: Int {
   left          | :left    | 'h'          | 'H'           | -1     | 0
@@ -53,14 +77,33 @@ fn is_delete_pressed() -> Bool {
 }
 
 fn browsing_keys(edit app: App) {
+  if ui.is_pressed(:char('?'), help: "help") { app.open_page(help) }
   cursor_keys(edit app)
   if app.node() is some(node) { box_keys(edit app, node) } else { empty_place_keys(edit app) }
   sample_keys(edit app)
   if ui.is_pressed(:escape) { app.lit = none }
   if ui.is_pressed(:char('z')) { app.undo() }
   if ui.is_pressed(:char('y')) { app.redo() }
+  if ui.is_pressed(:char('v'), help: "tables") {
+    app.open_page(report.tables(app.sheet.diagram, app.sheet.traces))
+  }
+
   if ui.is_pressed(:char('e'), help: "export") { app.wants_export = true }
   if ui.is_pressed(:char('q'), help: "quit") { ui.quit() }
+}
+
+// The page's list scrolls itself with the arrow keys.
+fn page_keys(edit app: App, page: Page) {
+  for way in Direction.all {
+    if ui.is_pressed(way.key) or ui.is_pressed(:char(way.letter)) {
+      ui.scroll_by("page", way.y)
+      app.mode = :reading(Page { ..page, first_column: max(page.first_column + way.x * 10, 0) })
+    }
+  }
+
+  if ui.is_pressed(:escape, help: "back") or "qv?".chars.any(key => ui.is_pressed(:char(key))) {
+    app.mode = :browsing
+  }
 }
 
 pub fn handle(edit app: App) {
@@ -85,6 +128,7 @@ pub fn handle(edit app: App) {
       if ui.is_pressed(:enter, help: "label") { app.ask(:label(arrow)) }
       if is_delete_pressed() { app.remove_arrow(arrow) }
     }
+    :reading(page) => return page_keys(edit app, page)
     // The text input has its own keys.
     :asking(_) => {}
   }

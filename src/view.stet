@@ -12,9 +12,18 @@ const prompt_style = Style { color: :cyan, bold: true }
 // This runs again after every key or timer, so it changes the diagram only inside a handler.
 pub fn show(edit app: App) {
   title_bar(app)
-  canvas.show(edit app)
-  results.sample_list(app)
-  status_line(edit app)
+  if app.mode is :reading(page) {
+    ui.scroll_list(
+      "page",
+      page.lines.value.size,
+      at => ui.label(page.lines.value[at], first_column: page.first_column),
+    )
+  } else {
+    canvas.show(edit app)
+    results.sample_list(app)
+    status_line(edit app)
+  }
+
   keys.handle(edit app)
   ui.key_help()
   if app.is_in_flight() and ui.every("hop", hop_time) { app.fly_one_hop() }
@@ -45,6 +54,7 @@ fn status_line(edit app: App) {
       "Move the cursor to where the arrow from {app.sheet.diagram.nodes[from].name} ends.",
       style: prompt_style,
     )
+    :reading(_) => {}
     :on_arrow(arrow) => ui.label(results.arrow_summary(app.sheet.value, arrow))
     :asking(question) => ui.row(gap: 1, () => {
       (prompt, example) = wording(question)

@@ -181,7 +181,7 @@ test "a picked arrow can be relabeled or deleted" {
 
 const some_keys: List<Text> = [
   "h", "j", "k", "l", "l", "J", "L", "\r", "\r", "\t", "\x1b", "a", "m", "x", "z", "y", " ", "[",
-  "t", "r", "ua\r", "pb\rb\r", "rc\r", "al\r*\r", "aj\r\r", "\tx",
+  "t", "v", "?", "r", "ua\r", "pb\rb\r", "rc\r", "al\r*\r", "aj\r\r", "\tx",
 ]
 
 test "whatever is typed, the diagram can be saved, and undo gets back to the start" (
@@ -196,4 +196,19 @@ test "whatever is typed, the diagram can be saved, and undo gets back to the sta
 
   _ = editor.press("\x1b{"z".repeat(editor.app.past.size)}")
   expect editor.diagram() == shop()
+}
+
+test "v shows the tables, which scroll both ways" {
+  var editor = Editor(shop(), (50, 12))
+  expect editor.press("v").contains("shop       order.eu.paid  duplicated  2")
+  expect editor.press("lll").contains("orders → retry → orders")
+  expect editor.press("hhh{"j".repeat(20)}").contains("unsorted  order.eu")
+  expect editor.press("q").contains("╭publisher╮") and not editor.session.has_quit()
+}
+
+test "the help fits a standard screen" {
+  var editor = Editor(shop())
+  screen = editor.press("?")
+  expect screen.contains("Anywhere on the sheet") and screen.contains("carries everything.")
+  expect not screen.contains("…")
 }
