@@ -1,0 +1,48 @@
+#!/usr/bin/env python3
+"""Exports diagrams that are far larger than any in a manual, with the built program."""
+import json
+import os
+import subprocess
+import time
+
+
+def box(name, kind, column, row, **more):
+    return dict(name=name, kind=kind, column=column, row=row, **more)
+
+
+def arrow(source, target, label):
+    return {"from": source, "to": target, "label": label}
+
+
+def export(name, boxes, arrows):
+    """Returns the words of each line of the document."""
+    with open(f"{name}.json", "w") as file:
+        json.dump({"boxes": boxes, "arrows": arrows}, file)
+    start = time.monotonic()
+    subprocess.run([os.environ["PROGRAM"], f"{name}.json", "--export"], check=True, timeout=120)
+    print(f"{name}: {time.monotonic() - start:.2f} s")
+    with open(f"{name}.routing.txt", encoding="utf-8") as file:
+        return [line.split() for line in file]
+
+
+# A thousand routers in a chain, with two arrows for each hop, make 2^1000 ways to the queue.
+boxes = [box("p", "publisher", 0, 0, samples=[f"t.{n}" for n in range(100)])]
+boxes += [box(f"r{n}", "router", 1 + n % 20, n // 20) for n in range(1000)]
+boxes += [box("q", "queue", 21, 49)]
+names = [each["name"] for each in boxes]
+arrows = [arrow("p", "r0", "(fallback)")]
+arrows += [arrow(a, b, label) for a, b in zip(names[1:], names[2:]) for label in ["t.*", "*.*"]]
+assert ["p", "t.99", "duplicated", str(2**1000), "q"] in export("chain", boxes, arrows)
+
+# Forty routers that all feed each other have more than 39! loops.
+boxes = [box("p", "publisher", 0, 0, samples=["a", "b", "a.b"])]
+boxes += [box(f"r{n}", "router", 1 + n % 8, n // 8) for n in range(40)]
+arrows = [arrow("p", "r0", "*")]
+arrows += [arrow(f"r{a}", f"r{b}", "*") for a in range(40) for b in range(40)]
+assert "3 samples: 0 delivered, 0 duplicated, 1 dropped, 2 in a loop".split() in export("mesh", boxes, arrows)
+
+# One router fans a thousand samples out to a thousand queues.
+boxes = [box("p", "publisher", 0, 0, samples=[f"t.{n}" for n in range(1000)]), box("r", "router", 1, 0)]
+boxes += [box(f"q{n}", "queue", 2, n) for n in range(1000)]
+arrows = [arrow("p", "r", "*.*")] + [arrow("r", f"q{n}", f"t.{n}") for n in range(1000)]
+assert ["q999", "t.999", "p", "1"] in export("fan", boxes, arrows)
