@@ -76,20 +76,21 @@ fn is_delete_pressed() -> Bool {
   ui.is_pressed(:char('x'), help: "delete") or ui.is_pressed(:delete)
 }
 
+// The keys that don't depend on the cursor are named in the title bar.
 fn browsing_keys(edit app: App) {
-  if ui.is_pressed(:char('?'), help: "help") { app.open_page(help) }
+  if ui.is_pressed(:char('?')) { app.open_page(help) }
   cursor_keys(edit app)
   if app.node() is some(node) { box_keys(edit app, node) } else { empty_place_keys(edit app) }
   sample_keys(edit app)
   if ui.is_pressed(:escape) { app.lit = none }
   if ui.is_pressed(:char('z')) { app.undo() }
   if ui.is_pressed(:char('y')) { app.redo() }
-  if ui.is_pressed(:char('v'), help: "tables") {
+  if ui.is_pressed(:char('v')) {
     app.open_page(report.tables(app.sheet.diagram, app.sheet.traces))
   }
 
-  if ui.is_pressed(:char('e'), help: "export") { app.wants_export = true }
-  if ui.is_pressed(:char('q'), help: "quit") { ui.quit() }
+  if ui.is_pressed(:char('e')) { app.wants_export = true }
+  if ui.is_pressed(:char('q')) { ui.quit() }
 }
 
 // The page's list scrolls itself with the arrow keys.

@@ -33,7 +33,10 @@ fn title_bar(app: App) {
   if app.save_problem is some(problem) {
     ui.label(" Not saved: {problem}", style: Style { color: :red, reverse: true, bold: true })
   } else {
-    ui.label(" {app.title}", style: Style { reverse: true })
+    ui.row(style: Style { reverse: true }, () => {
+      ui.label(" {app.title}", width: :fill)
+      if app.mode is :browsing { ui.label("  v tables  e export  z undo  ? help  q quit ") }
+    })
   }
 }
 

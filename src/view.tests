@@ -212,3 +212,10 @@ test "the help fits a standard screen" {
   expect screen.contains("Anywhere on the sheet") and screen.contains("carries everything.")
   expect not screen.contains("…")
 }
+
+test "the keys for the box under the cursor fit on one line" {
+  var editor = Editor(shop())
+  lines = editor.press("").lines().map(line => Text(line))
+  expect lines[0].ends_with("? help  q quit")
+  expect lines[23] == "a arrow  tab pick  t topics  enter name  m move  x delete  space send"
+}

@@ -29,8 +29,8 @@ fn main() {
   terminal = Exec.stream(child, :input) else panic("it has no terminal")
   var screen = tui.Pane.new(80, 24, 0)
   wait_for(terminal, edit screen, "new.json")
-  terminal.add("l".bytes)
-  wait_for(terminal, edit screen, "    ▛")
+  terminal.add("pweb\rhit.home\rlulog\rhal\rhit.*\r ".bytes)
+  wait_for(terminal, edit screen, "╚ ×1 ═")
   terminal.add("q".bytes)
 
   // Read to the end, since it can't end while the terminal's buffer is full.
