@@ -19,3 +19,22 @@
 6. An edit never leaves an arrow dangling, or pointing at a different box.
 7. My diagram isn't lost, and a file that can't be read, or that someone else has changed, isn't
    overwritten.
+
+## Other rules
+- Topics and names are compared exactly, so case matters.
+- A word can have any visible character but `.`, `*`, `#`, a comma or a space. A box's name can have
+  any, with spaces between them.
+- A publisher routes as a routing point does: its arrows have labels, and it can drop a sample.
+- A box can have several fallback arrows, and then all or none of them are followed.
+- The label `(fallback)` means a fallback arrow, when it's typed and in the file.
+- A sample can have several outcomes at once, and the summary counts it under each. One that's
+  duplicated counts as delivered too.
+- Where loops overlap, not every way round is listed. Removing the last arrow of each one that's
+  listed would leave none.
+- The export closes up the sheet's empty columns and rows, and replaces the file that it's given,
+  unless that's the diagram.
+- `--check` ignores the difference between LF and CR LF.
+- A change is saved within a quarter of a second, and on the way out. Just looking writes nothing.
+- If a save fails, the title bar says why, and it's tried again. If it still fails on the way out,
+  the diagram's JSON is printed. That's also what happens if another program has changed the file.
+- Undo goes back as far as the start of the session.

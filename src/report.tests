@@ -1,3 +1,4 @@
+import ./saved
 import ./sketches { shop, sketch, tangle }
 
 fn table_lines(diagram: Diagram) -> List<Text> {
@@ -55,4 +56,11 @@ test "the document has the picture, and a row for every sample" (seed: u64) {
       expect rows.any(row => row.size >= 5 and row[0] == node.name and row[1] == "{topic}")
     }
   }
+}
+
+const example_diagram: [u8] = embed "../examples/shop.json"
+const example_document: [u8] = embed "../examples/shop.routing.txt"
+
+test "the example's export is in step with it" {
+  expect document(saved.decode(example_diagram)) == example_document
 }
