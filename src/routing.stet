@@ -31,7 +31,6 @@ pub fn followed_arrows(diagram: Diagram, topic: Topic) -> List<Bool> {
 
   var has_match = List.filled(diagram.nodes.size, false)
   for at, arrow in diagram.arrows {
-    invariant has_match.size == diagram.nodes.size
     invariant every node, is_matched in has_match {
       is_matched == any i in 0..at { arrows[i].from == node and is_match(arrows[i], topic) }
     }

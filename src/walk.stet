@@ -93,9 +93,9 @@ pub fn walk_from(diagram: Diagram, followed: [Bool], start: Size) -> Walk {
 
   loop {
     decreases (is_tried.count(tried => not tried), path.size)
-    invariant ranks.size == diagram.nodes.size and depths.size == ranks.size
-    invariant is_tried.size == arrows.size and here < ranks.size
     invariant is_ranking(order, ranks)
+
+    // The path is unbroken, and the boxes that have a depth are just those on it.
     invariant depths[start] == some(0) and depths[here] == some(path.size)
     invariant every depth, at in path {
       at < arrows.size
@@ -112,6 +112,7 @@ pub fn walk_from(diagram: Diagram, followed: [Bool], start: Size) -> Walk {
       }
     }
 
+    // A box gets its rank only when all its exits have been tried.
     invariant every at, arrow in arrows {
       if followed[at] and ranks[arrow.from] is not none { is_tried[at] }
     }
@@ -124,6 +125,7 @@ pub fn walk_from(diagram: Diagram, followed: [Bool], start: Size) -> Walk {
       }
     }
 
+    // An arrow that's been tried is done with, closes a loop or is still on the path.
     invariant every at, arrow in arrows {
       if is_tried[at] {
         will_lead_on(ranks, depths, arrow)
