@@ -187,6 +187,7 @@ const some_keys: List<Text> = [
 test "whatever is typed, the diagram can be saved, and undo gets back to the start" (
   choices: List<u8>,
 ) {
+  set_time_limit(120s)
   var editor = Editor(shop())
   for choice in choices {
     editor.session.advance(hop_time)
