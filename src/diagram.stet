@@ -61,10 +61,16 @@ pub Label is Shown {
 pub fn Diagram.new() -> Diagram { Diagram {} }
 
 pub fn Diagram.node_at(self, place: Place) -> Size? {
+  claim every at, node in @nodes { (result == some(at)) == (node.place == place) }
+
   @nodes.find_where(node => node.place == place)
 }
 
-pub fn Diagram.node_named(self, name: Str) -> Size? { @nodes.find_where(node => node.name == name) }
+pub fn Diagram.node_named(self, name: Str) -> Size? {
+  claim every at, node in @nodes { (result == some(at)) == (node.name == name) }
+
+  @nodes.find_where(node => node.name == name)
+}
 
 // Returns the arrows that leave this box.
 pub fn Diagram.exits(self, node: Size) -> List<Size> {
@@ -76,16 +82,20 @@ pub fn Diagram.exits(self, node: Size) -> List<Size> {
   exits
 }
 
-fn check_name(name: Str) {
-  if unicode.trim(name).is_empty() { fail Refusal.blank_name }
-  if unicode.trim(name) != name or not name.chars.all(topics.is_visible) { fail Refusal.bad_name }
+fn name_problem(name: Str) -> Refusal? {
+  if unicode.trim(name).is_empty() { return :blank_name }
+  if unicode.trim(name) != name or not name.chars.all(topics.is_visible) { return :bad_name }
+  none
 }
 
 pub fn Diagram.add_node(edit self, name: Str, kind: Kind, place: Place) {
   claim @arrows == old @arrows
   claim @nodes == if succeeds { old @nodes + [Node { name, kind, place }] } else { old @nodes }
+  claim succeeds
+    == (name_problem(name) is none
+      and every other in old @nodes { other.name != name and other.place != place })
 
-  check_name(name)
+  if name_problem(name) is some(refusal) { fail refusal }
   if @node_named(name) is not none { fail Refusal.name_taken }
   if @node_at(place) is not none { fail Refusal.place_taken }
   @nodes.push(Node { name, kind, place })
@@ -94,10 +104,14 @@ pub fn Diagram.add_node(edit self, name: Str, kind: Kind, place: Place) {
 pub fn Diagram.rename(edit self, node: Size, name: Str) {
   require node < @nodes.size
 
+  spec renamed = (old @nodes).with_item_at(node, Node { ..(old @nodes)[node], name })
   claim @arrows == old @arrows
-  claim @nodes == (old @nodes).with_item_at(node, Node { ..(old @nodes)[node], name }) or fails
+  claim @nodes == if succeeds { renamed } else { old @nodes }
+  claim succeeds
+    == (name_problem(name) is none
+      and every at, other in old @nodes { at == node or other.name != name })
 
-  check_name(name)
+  if name_problem(name) is some(refusal) { fail refusal }
   if @node_named(name) is some(other) and other != node { fail Refusal.name_taken }
   @nodes[node].name = name
 }
@@ -105,8 +119,10 @@ pub fn Diagram.rename(edit self, node: Size, name: Str) {
 pub fn Diagram.move(edit self, node: Size, place: Place) {
   require node < @nodes.size
 
+  spec moved = (old @nodes).with_item_at(node, Node { ..(old @nodes)[node], place })
   claim @arrows == old @arrows
-  claim @nodes == (old @nodes).with_item_at(node, Node { ..(old @nodes)[node], place }) or fails
+  claim @nodes == if succeeds { moved } else { old @nodes }
+  claim succeeds == every at, other in old @nodes { at == node or other.place != place }
 
   if @node_at(place) is some(other) and other != node { fail Refusal.place_taken }
   @nodes[node].place = place
@@ -114,6 +130,11 @@ pub fn Diagram.move(edit self, node: Size, place: Place) {
 
 pub fn Diagram.set_samples(edit self, node: Size, take samples: List<Topic>) {
   require node < @nodes.size
+
+  spec changed = Node { ..(old @nodes)[node], samples: old samples }
+  claim @arrows == old @arrows
+  claim @nodes == if succeeds { (old @nodes).with_item_at(node, changed) } else { old @nodes }
+  claim succeeds == ((old @nodes)[node].kind == :publisher)
 
   if @nodes[node].kind != :publisher { fail Refusal.not_a_publisher }
   @nodes[node].samples = samples
@@ -157,6 +178,8 @@ pub fn Diagram.add_arrow(edit self, take arrow: Arrow) {
 
   claim @nodes == old @nodes
   claim @arrows == if succeeds { old @arrows + [old arrow] } else { old @arrows }
+  claim succeeds
+    == (@nodes[(old arrow).from].kind != :queue and @nodes[(old arrow).to].kind != :publisher)
 
   @check_source(arrow.from)
   @check_target(arrow.to)
@@ -166,11 +189,18 @@ pub fn Diagram.add_arrow(edit self, take arrow: Arrow) {
 pub fn Diagram.relabel(edit self, arrow: Size, take label: Label) {
   require arrow < @arrows.size
 
+  claim @nodes == old @nodes
+  claim @arrows
+    == (old @arrows).with_item_at(arrow, Arrow { ..(old @arrows)[arrow], label: old label })
+
   @arrows[arrow].label = label
 }
 
 pub fn Diagram.remove_arrow(edit self, arrow: Size) {
   require arrow < @arrows.size
+
+  claim @nodes == old @nodes
+  claim @arrows == (old @arrows).without(arrow)
 
   @arrows.remove(arrow)
 }

@@ -8,8 +8,9 @@ pub type Sheet {
   pub readonly layout: Layout,
   pub readonly traces: List<Trace>,
 }
-  // **Never stale.** The traces on the screen are those of the diagram on the screen.
+  // **Never stale.** The traces and the layout on the screen are those of the diagram there.
   claim @traces == trace_all(@diagram)
+  claim identical(@layout, Layout.new(@diagram))
 
 pub fn Sheet.new(diagram: Diagram) -> Sheet {
   Sheet { diagram, layout: Layout.new(diagram), traces: trace_all(diagram) }
