@@ -1,7 +1,9 @@
 // A Session runs the view with no terminal.
-import ./diagram { Diagram, Place }
+import random
+import ./diagram { Diagram, Node, Place }
 import ./saved
-import ./sketches { shop, sketch }
+import ./sketches { shop, sketch, tangle }
+import ./topics { Topic }
 
 data Editor { app: App, session: ui.Session }
 
@@ -197,6 +199,114 @@ test "whatever is typed, the diagram can be saved, and undo gets back to the sta
 
   _ = editor.press("\x1b{"z".repeat(editor.app.past.size)}")
   expect editor.diagram() == shop()
+}
+
+// A model of the diagram, whose arrows name their boxes, so that nothing is ever renumbered.
+data Link { from: Text, to: Text, label: Text }
+data Model { boxes: List<Node>, links: List<Link> }
+
+fn Model.of(diagram: Diagram) -> Model {
+  links = diagram.arrows.map(arrow => Link {
+    from: diagram.nodes[arrow.from].name,
+    to: diagram.nodes[arrow.to].name,
+    label: "{arrow.label}",
+  })
+
+  Model { boxes: diagram.nodes, links }
+}
+
+fn Model.sorted(self) -> Model { Model { ..self, links: @links.sorted_by(link => "{link}") } }
+
+// Returns the keys that take the cursor from one place to the other.
+fn way(from: Place, to: Place) -> Text {
+  (across, down) = (to.column - from.column, to.row - from.row)
+  (if across < 0 { "h" } else { "l" }).repeat(across.abs())
+    + (if down < 0 { "k" } else { "j" }).repeat(down.abs())
+}
+
+type Edit = rename | move | set_samples | remove_box | add_arrow | relabel | remove_arrow
+
+// Makes the edit in the model, at one of its boxes, and types it into the editor. No box has
+// `fresh` as its name or its row.
+fn edit_both(
+  edit model: Model,
+  edit editor: Editor,
+  change: Edit,
+  fresh: Int,
+  edit rng: random.Rng,
+) {
+  at = rng.below(model.boxes.size)
+  box = copy model.boxes[at]
+  _ = editor.press(way(editor.app.cursor, box.place))
+  match change {
+    :rename => {
+      _ = editor.press("\r{erase_line}{fresh}\r")
+      model.boxes[at].name = "{fresh}"
+      for edit link in model.links {
+        if link.from == box.name { link.from = "{fresh}" }
+        if link.to == box.name { link.to = "{fresh}" }
+      }
+    }
+    :move => {
+      model.boxes[at].place = Place { column: rng.below(4), row: fresh }
+      _ = editor.press("m{way(box.place, model.boxes[at].place)}\r")
+    }
+    :set_samples => if box.kind is :publisher {
+      _ = editor.press("t{erase_line}{fresh}\r")
+      model.boxes[at].samples = [Topic { words: ["{fresh}"] }]
+    }
+    :remove_box => {
+      _ = editor.press("x")
+      model.boxes.remove(at)
+      model.links.retain(link => link.from != box.name and link.to != box.name)
+    }
+    :add_arrow => {
+      target = model.boxes[rng.below(model.boxes.size)]
+      if box.kind is :queue or target.kind is :publisher { return }
+      _ = editor.press("a{way(box.place, target.place)}\r{fresh}\r")
+      model.links.push(Link { from: box.name, to: target.name, label: "{fresh}" })
+    }
+    :relabel | :remove_arrow => {
+      exits = model.links.count(link => link.from == box.name)
+      if exits == 0 { return }
+
+      // The arrow that has to change is the one that the screen says is picked.
+      screen = editor.press("\t".repeat(1 + rng.below(exits)))
+      picked = model.links.find_where(link => {
+        link.from == box.name and screen.contains("\n{link.label} to {link.to} carries ")
+      }) else panic("the screen names none of the box's arrows")
+
+      if change is :relabel {
+        _ = editor.press("\r{erase_line}{fresh}\r")
+        model.links[picked].label = "{fresh}"
+      } else {
+        _ = editor.press("x")
+        model.links.remove(picked)
+      }
+    }
+  }
+}
+
+test "a typed edit changes just what was picked, asks to be saved, and can be undone" (seed: u64) {
+  set_time_limit(120s)
+  var rng = random.new(seed), editor = Editor(tangle(seed, 8), (60, 12))
+  var model = Model.of(editor.diagram())
+  for fresh in 4..10 {
+    if model.boxes.is_empty() { break }
+    before = model.sorted()
+    editor.app.is_unsaved = false
+    edit_both(edit model, edit editor, Edit.all[rng.below(Edit.all.size)], fresh, edit rng)
+    after = model.sorted()
+    expect Model.of(editor.diagram()).sorted() == after
+    expect editor.app.is_unsaved == (after != before)
+    if after == before { continue }
+
+    for (key, expected) in [("z", before), ("y", after)] {
+      editor.app.is_unsaved = false
+      _ = editor.press(key)
+      expect Model.of(editor.diagram()).sorted() == expected and editor.app.is_unsaved
+    }
+  }
 }
 
 test "v shows the tables, which scroll both ways" {
