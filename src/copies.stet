@@ -2,14 +2,23 @@
 // its box gets, so the number can double at each box, and soon outgrows an Int.
 import big { Nat }
 import ./diagram { Arrow, Diagram }
-import ./walk { Walk, is_ranking, leads_on }
+import ./walk { Walk, is_ranking, is_walk, leads_on }
 
 // A box in a loop, or one that a loop feeds, never stops getting copies.
 pub type Copies = exactly(Nat) | endless
 
 pub fn Copies.of(count: u64) -> Copies { :exactly(Nat.from_u64(count)) }
 
+pub spec fn Copies.is_at_least(self, least: Int) -> Bool {
+  match self {
+    :exactly(count) => count.value() >= least
+    :endless => true
+  }
+}
+
 pub fn Copies.is_several(self) -> Bool {
+  claim result == @is_at_least(2)
+
   match self {
     :exactly(count) => count.compare(Nat.from_u64(1)) > 0
     :endless => true
@@ -73,6 +82,9 @@ pub fn count_copies(diagram: Diagram, lit: [Bool], start: Size, walk: Walk) -> L
 
   claim result.size == diagram.nodes.size
   claim every node in walk.order { is_counted(arrows, lit, ranks, start, result, node) }
+  claim every node, rank in ranks {
+    if rank is none { not result[node].is_at_least(1) }
+  }
 
   var copies = List.filled(diagram.nodes.size, Copies.of(0))
   for rank, node in reverse walk.order {
@@ -85,6 +97,34 @@ pub fn count_copies(diagram: Diagram, lit: [Bool], start: Size, walk: Walk) -> L
   }
 
   copies
+}
+
+// The count never loses a message: each box that the walk reaches gets a copy.
+pub proof fn gets_a_copy(
+  diagram: Diagram,
+  lit: [Bool],
+  start: Size,
+  walk: Walk,
+  copies: [Copies],
+  rank: Size,
+) {
+  require is_walk(diagram, lit, start, walk), copies.size == diagram.nodes.size
+  require rank < walk.order.size
+  require every node in walk.order {
+    is_counted(diagram.arrows, lit, walk.ranks, start, copies, node)
+  }
+
+  decreases walk.order.size - rank
+
+  claim copies[walk.order[rank]].is_at_least(1)
+
+  arrows = diagram.arrows
+  node = walk.order[rank]
+  feeder = range_list(0, arrows.size)
+    .find_where(at => feeds(arrows, lit, node, at) and leads_on(walk.ranks, arrows[at]))
+  if feeder is some(at) and walk.ranks[arrows[at].from] is some(source_rank) {
+    gets_a_copy(diagram, lit, start, walk, copies, source_rank)
+  }
 }
 
 // The boxes that have a higher rank than this one have to be counted already.

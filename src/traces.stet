@@ -1,5 +1,5 @@
 // What becomes of each sample: where it's delivered, where it's dropped and which loops catch it.
-import ./copies { Copies, count_copies, is_counted }
+import ./copies { Copies, count_copies, gets_a_copy, is_counted }
 import ./diagram { Diagram }
 import ./routing { followed_arrows, is_followed }
 import ./topics { Topic }
@@ -34,7 +34,10 @@ pub spec fn is_traced(diagram: Diagram, trace: Trace) -> Bool {
     and (every node in trace.walk.order {
       is_counted(arrows, trace.lit, ranks, start, trace.copies, node)
     })
-    // **Accounted for.** Wherever a copy stops, that's reported, and nothing else is.
+    and (every node, rank in ranks { trace.copies[node].is_at_least(1) == (rank is not none) })
+    // **Accounted for.** Wherever a copy stops, that's reported once, and nothing else is.
+    and trace.deliveries.all_distinct(node => node)
+    and trace.drops.all_distinct(node => node)
     and (every node: Size {
       trace.deliveries.has(node)
         == (node < ranks.size and ranks[node] is not none and diagram.nodes[node].kind == :queue)
@@ -81,10 +84,24 @@ pub fn trace_sample(diagram: Diagram, sample: Sample) -> Trace {
   })
 
   copies = count_copies(diagram, lit, sample.publisher, walk)
+  prove every rank in 0..walk.order.size { copies[walk.order[rank]].is_at_least(1) } by {
+    gets_a_copy(diagram, lit, sample.publisher, walk, copies, rank)
+  }
 
   reached = walk.order.sorted()
+  prove reached.all_distinct(node => node) by {
+    permutation_distinct(reached, walk.order, node => node)
+  }
+
+  prove every node: Size {
+    reached.has(node) == (node < walk.ranks.size and walk.ranks[node] is not none)
+  }
+
   deliveries = reached.filter(node => diagram.nodes[node].kind is :queue)
   drops = reached.filter(node => is_dead_end(diagram, lit, node))
+  prove every node: Size {
+    drops.has(node) == (reached.has(node) and is_dead_end(diagram, lit, node))
+  }
 
   // The first box that the search backed out of has no way on, unless that closes a loop.
   prove deliveries.has(walk.order[0]) or drops.has(walk.order[0]) or walk.loops.size > 0
@@ -101,6 +118,10 @@ pub fn trace_all(diagram: Diagram) -> List<Trace> {
         trace.sample.publisher == publisher and trace.sample.topic == topic
       }
     }
+  }
+
+  claim every trace in result {
+    diagram.nodes.get(trace.sample.publisher) is some(node) and node.samples.has(trace.sample.topic)
   }
 
   var traces = List<Trace>()
