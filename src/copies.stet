@@ -25,8 +25,14 @@ pub fn Copies.is_several(self) -> Bool {
   }
 }
 
+pub spec fn Copies.is_written_as(self, text: Str) -> Bool {
+  if self is :exactly(count) { text.bytes == decimal(count.value()) } else { text == "endless" }
+}
+
 pub Copies is Shown {
   fn text(self) -> Text {
+    claim @is_written_as(result)
+
     match self {
       :exactly(count) => count.decimal()
       :endless => "endless"

@@ -2,7 +2,7 @@
 import unicode
 import ./diagram { Diagram }
 import ./picture
-import ./traces { Trace, trace_all }
+import ./traces { Trace, is_traced, trace_all }
 import ./walk { Loop }
 
 pub table Outcome | text: Str {
@@ -29,9 +29,45 @@ fn loop_text(diagram: Diagram, found: Loop) -> Text {
   "{names.join(" → ")} → {names[0]}"
 }
 
+// The fate names this box, and says how many copies get there.
+spec fn is_about(fate: Fate, diagram: Diagram, trace: Trace, node: Size) -> Bool {
+  diagram.nodes.get(node) is some(box)
+    and trace.copies.get(node) is some(copies)
+    and fate.place == box.name
+    and copies.is_written_as(fate.copies)
+}
+
 pub fn fates(diagram: Diagram, trace: Trace) -> List<Fate> {
-  // Every delivery, drop and loop of the trace is listed.
-  claim result.size == trace.deliveries.size + trace.drops.size + trace.walk.loops.size
+  spec first_drop = trace.deliveries.size
+  spec first_loop = first_drop + trace.drops.size
+
+  // **Each fate, and no other.** The deliveries are listed, then the drops, and then the loops.
+  claim result.size == first_loop + trace.walk.loops.size
+  claim every at, queue in trace.deliveries {
+    is_about(result[at], diagram, trace, queue)
+      and result[at].outcome
+        == if trace.copies[queue].is_at_least(2) { :duplicated } else { :delivered }
+  }
+
+  claim every at, node in trace.drops {
+    fate = result[first_drop + at]
+    is_about(fate, diagram, trace, node) and fate.outcome == :dropped
+  }
+
+  claim every at, found in trace.walk.loops {
+    fate = result[first_loop + at]
+    fate.outcome == :looped and fate.place == loop_text(diagram, found) and fate.copies == "endless"
+  }
+
+  // A reader who's told "delivered" can rely on a queue of that name getting just one copy.
+  claim if is_traced(diagram, trace) {
+    every fate in result {
+      if fate.outcome == :delivered {
+        fate.copies == "1"
+          and any node in diagram.nodes { node.name == fate.place and node.kind == :queue }
+      }
+    }
+  }
 
   deliveries = trace.deliveries.map(queue => delivery(diagram, trace, queue))
   drops = trace.drops.map(node => {
@@ -45,8 +81,21 @@ pub fn fates(diagram: Diagram, trace: Trace) -> List<Fate> {
   deliveries + drops + loops
 }
 
+spec fn arrives_twice(trace: Trace) -> Bool {
+  any queue in trace.deliveries {
+    trace.copies.get(queue) is some(copies) and copies.is_at_least(2)
+  }
+}
+
 // Counts the samples that have each outcome. One sample can have several.
 pub fn summary(traces: [Trace]) -> Text {
+  claim result
+    == "{traces.size.with_noun("sample", "samples")}: "
+      + "{traces.count(trace => trace.deliveries.size > 0)} delivered, "
+      + "{traces.count(trace => arrives_twice(trace))} duplicated, "
+      + "{traces.count(trace => trace.drops.size > 0)} dropped, "
+      + "{traces.count(trace => trace.walk.loops.size > 0)} in a loop"
+
   delivered = traces.count(trace => not trace.deliveries.is_empty())
   duplicated =
     traces.count(trace => trace.deliveries.any(queue => trace.copies[queue].is_several()))
