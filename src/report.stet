@@ -29,12 +29,12 @@ fn loop_text(diagram: Diagram, found: Loop) -> Text {
   "{names.join(" → ")} → {names[0]}"
 }
 
-// The fate names this box, and says how many copies get there.
-spec fn is_about(fate: Fate, diagram: Diagram, trace: Trace, node: Size) -> Bool {
+// These two texts are the box's name, and the number of copies that get there.
+spec fn names_box(name: Str, count: Str, diagram: Diagram, trace: Trace, node: Size) -> Bool {
   diagram.nodes.get(node) is some(box)
     and trace.copies.get(node) is some(copies)
-    and fate.place == box.name
-    and copies.is_written_as(fate.copies)
+    and name == box.name
+    and copies.is_written_as(count)
 }
 
 pub fn fates(diagram: Diagram, trace: Trace) -> List<Fate> {
@@ -44,14 +44,14 @@ pub fn fates(diagram: Diagram, trace: Trace) -> List<Fate> {
   // **Each fate, and no other.** The deliveries are listed, then the drops, and then the loops.
   claim result.size == first_loop + trace.walk.loops.size
   claim every at, queue in trace.deliveries {
-    is_about(result[at], diagram, trace, queue)
-      and result[at].outcome
-        == if trace.copies[queue].is_at_least(2) { :duplicated } else { :delivered }
+    fate = result[at]
+    names_box(fate.place, fate.copies, diagram, trace, queue)
+      and fate.outcome == if trace.copies[queue].is_at_least(2) { :duplicated } else { :delivered }
   }
 
   claim every at, node in trace.drops {
     fate = result[first_drop + at]
-    is_about(fate, diagram, trace, node) and fate.outcome == :dropped
+    names_box(fate.place, fate.copies, diagram, trace, node) and fate.outcome == :dropped
   }
 
   claim every at, found in trace.walk.loops {
@@ -110,45 +110,94 @@ fn ruled_table(headings: List<Text>, rows: [List<Text>]) -> Text {
   unicode.format_table([headings, rules] + rows, [])
 }
 
-fn sample_table(diagram: Diagram, traces: [Trace]) -> Text {
-  var rows = List<List<Text>>()
-  for trace in traces {
-    publisher = diagram.nodes[trace.sample.publisher].name
-    for fate in fates(diagram, trace) {
-      rows.push([publisher, "{trace.sample.topic}", fate.outcome.text, fate.copies, fate.place])
-    }
-  }
-
-  ruled_table(["Publisher", "Topic", "Outcome", "Copies", "Where"], rows)
+// These two cells name the trace's publisher and its topic.
+spec fn names_sample(publisher: Str, topic: Str, diagram: Diagram, trace: Trace) -> Bool {
+  diagram.nodes.get(trace.sample.publisher) is some(node)
+    and publisher == node.name
+    and topic == trace.sample.topic.words.join(".")
 }
 
-fn queue_table(diagram: Diagram, traces: [Trace]) -> Text {
-  var rows = List<List<Text>>()
-  for queue, node in diagram.nodes {
-    if node.kind != :queue { continue }
-    rows_before = rows.size
-    for trace in traces {
-      if not trace.deliveries.has(queue) { continue }
-      publisher = diagram.nodes[trace.sample.publisher].name
-      rows.push([node.name, "{trace.sample.topic}", publisher, "{trace.copies[queue]}"])
-    }
+const sample_headings: List<Text> = ["Publisher", "Topic", "Outcome", "Copies", "Where"]
 
-    if rows.size == rows_before { rows.push([node.name, "(no sample)"]) }
+spec fn is_sample_row(row: [Text], diagram: Diagram, trace: Trace, fate: Fate) -> Bool {
+  row is [publisher, topic, outcome, copies, place]
+    and names_sample(publisher, topic, diagram, trace)
+    and outcome == fate.outcome.text
+    and copies == fate.copies
+    and place == fate.place
+}
+
+// Returns one sample's rows in "Expected deliveries".
+fn sample_rows(diagram: Diagram, trace: Trace) -> List<List<Text>> {
+  spec expected = fates(diagram, trace)
+  claim result.size == expected.size
+  claim every at, row in result { is_sample_row(row, diagram, trace, expected[at]) }
+
+  publisher = diagram.nodes[trace.sample.publisher].name
+  var rows = List<List<Text>>()
+  for fate in fates(diagram, trace) {
+    rows.push([publisher, "{trace.sample.topic}", fate.outcome.text, fate.copies, fate.place])
   }
 
-  ruled_table(["Queue", "Topic", "Publisher", "Copies"], rows)
+  rows
+}
+
+const queue_headings: List<Text> = ["Queue", "Topic", "Publisher", "Copies"]
+
+spec fn is_queue_row(row: [Text], diagram: Diagram, trace: Trace, queue: Size) -> Bool {
+  row is [name, topic, publisher, copies]
+    and names_sample(publisher, topic, diagram, trace)
+    and names_box(name, copies, diagram, trace, queue)
+}
+
+// Returns one box's rows in "What each queue gets".
+fn queue_rows(diagram: Diagram, traces: [Trace], queue: Size) -> List<List<Text>> {
+  require queue < diagram.nodes.size
+
+  spec box = diagram.nodes[queue]
+  spec arriving = traces.filter(trace => trace.deliveries.has(queue))
+  claim if box.kind != :queue {
+    result.is_empty()
+  } else if arriving.is_empty() {
+    result is [[name, note]] and name == box.name and note == "(no sample)"
+  } else {
+    result.size == arriving.size
+      and every at, row in result { is_queue_row(row, diagram, arriving[at], queue) }
+  }
+
+  node = diagram.nodes[queue]
+  if node.kind != :queue { return [] }
+
+  var rows = List<List<Text>>()
+  for at, trace in traces {
+    spec so_far = traces[..at].filter(each => each.deliveries.has(queue))
+
+    invariant rows.size == so_far.size
+      and every i, row in rows { is_queue_row(row, diagram, so_far[i], queue) }
+
+    if not trace.deliveries.has(queue) { continue }
+    publisher = diagram.nodes[trace.sample.publisher].name
+    rows.push([node.name, "{trace.sample.topic}", publisher, "{trace.copies[queue]}"])
+  }
+
+  if rows.is_empty() { rows.push([node.name, "(no sample)"]) }
+  rows
 }
 
 pub fn tables(diagram: Diagram, traces: [Trace]) -> Text {
+  by_sample = traces.flat_map(trace => sample_rows(diagram, trace))
+  var by_queue = List<List<Text>>()
+  for node in 0..diagram.nodes.size { by_queue += queue_rows(diagram, traces, node) }
+
   """
     Expected deliveries
 
-    {sample_table(diagram, traces)}
+    {ruled_table(sample_headings, by_sample)}
     {summary(traces)}
 
     What each queue gets
 
-    {queue_table(diagram, traces)}
+    {ruled_table(queue_headings, by_queue)}
     """
 }
 
