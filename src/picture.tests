@@ -1,4 +1,4 @@
-import ./sketches { shop, sketch, tangle }
+import ./sketches { awkward_tangle, shop, sketch, tangle }
 
 test "each kind of box has its own border, and a fallback is dashed" {
   diagram = sketch([
@@ -46,70 +46,107 @@ test "a window shows just what that part of the picture has" (seed: u64, x: u8, 
   }
 }
 
-// This reads a picture as a person would, from its characters alone.
-data Page { lines: List<List<Char>> }
+// This reads a picture as a person would, from its characters alone. There's a cell for each column
+// of a terminal, so a wide character has empty cells after it.
+data Page { lines: List<List<Text>> }
 
-fn Page.of(text: Str) -> Page { Page { lines: text.lines().map(line => line.char_list()) } }
+fn Page.of(text: Str) -> Page {
+  var lines = List<List<Text>>()
+  for line in text.lines() {
+    var cells = List<Text>()
+    for grapheme in unicode.graphemes(line) {
+      for at in 0..unicode.display_width(grapheme) {
+        cells.push(if at == 0 { grapheme } else { "" })
+      }
+    }
 
-fn Page.at(self, x: Int, y: Int) -> Char {
-  if @lines.get(y) is some(line) and line.get(x) is some(char) { char } else { ' ' }
-}
-
-fn Page.word_at(self, x: Int, y: Int) -> Text {
-  var word = "", at = x
-  while @at(at, y) is not ' ' | '─' | '═' | '╮' {
-    word.push_char(@at(at, y))
-    at += 1
+    lines.push(cells)
   }
 
-  word
+  Page { lines }
 }
 
-// Returns the kind and name of the box whose left or right border is here.
-fn Page.box_at(self, border_x: Int, border_y: Int) -> Text {
-  var x = border_x, y = border_y
-  while @at(x, y) is '│' | '║' | '├' { y -= 1 }
-  while x >= 0 and @at(x, y) is not '╭' | '┌' | '╔' { x -= 1 }
-  "{@word_at(x + 1, y)} {@word_at(x + 2, y + 1)}"
+fn Page.at(self, x: Int, y: Int) -> Str {
+  if @lines.get(y) is some(line) and line.get(x) is some(cell) { cell } else { " " }
+}
+
+fn Page.between(self, left: Int, right: Int, y: Int) -> Text {
+  var text = ""
+  for x in left + 1..right { text += @at(x, y) }
+  text
+}
+
+// A box as it's seen. `title` is its kind and its name, and the numbers are those of its borders.
+data Seen { title: Text, left: Int, top: Int, right: Int, bottom: Int }
+
+// Goes round the border whose top left corner is here.
+fn Page.box_at(self, left: Int, top: Int) -> Seen {
+  var right = left + 1, bottom = top + 1
+  while @at(right, top) is not "╮" | "┐" | "╗" | " " { right += 1 }
+  while @at(left, bottom) is "│" | "║" {
+    expect @at(right, bottom) == @at(left, bottom) or @at(right, bottom) == "├"
+    bottom += 1
+  }
+
+  expect @at(left, bottom) is "╰" | "└" | "╚" and @at(right, bottom) is "╯" | "┘" | "╝"
+  kind = @between(left, right, top).replace("─", "").replace("═", "")
+  name = @between(left, right, top + 1)
+  Seen { title: "{kind} {name.trim()}", left, top, right, bottom }
 }
 
 // Follows a line from just after its label to its head, and returns the box there.
-fn Page.follow(self, start_x: Int, start_y: Int, is_dashed: Bool) -> Text {
-  (across, upright) = if is_dashed { ('╌', '╎') } else { ('─', '│') }
-  var x = start_x, y = start_y, step = (1, 0)
+fn Page.follow(self, start: Point, is_dashed: Bool, boxes: [Seen]) -> Text {
+  (across, upright) = if is_dashed { ("╌", "╎") } else { ("─", "│") }
+  var x = start.x, y = start.y, step = (1, 0)
   loop {
     step = match (@at(x, y), step) {
-      ('►', (1, 0)) => return @box_at(x + 1, y)
-      ('┐', (1, 0)) | ('┌', (-1, 0)) => (0, 1)
-      ('┘', (1, 0)) | ('└', (-1, 0)) => (0, -1)
-      ('└', (0, 1)) | ('┌', (0, -1)) => (1, 0)
-      ('┘', (0, 1)) | ('┐', (0, -1)) => (-1, 0)
-      (char, (_, 0)) if char == across or char is '│' | '╎' => step
-      (char, (0, _)) if char == upright => step
+      ("►", (1, 0)) => break
+      ("┐", (1, 0)) | ("┌", (-1, 0)) => (0, 1)
+      ("┘", (1, 0)) | ("└", (-1, 0)) => (0, -1)
+      ("└", (0, 1)) | ("┌", (0, -1)) => (1, 0)
+      ("┘", (0, 1)) | ("┐", (0, -1)) => (-1, 0)
+      (cell, (_, 0)) if cell == across or cell is "│" | "╎" => step
+      (cell, (0, _)) if cell == upright => step
       else => return "a broken line at {x}, {y}"
     }
 
     (x, y) = (x + step.0, y + step.1)
   }
+
+  target = boxes.first_where(box => box.left == x + 1 and box.top < y < box.bottom)
+  target?.title else "no box at {x}, {y}"
 }
 
+// A name or a label may look like a piece of the drawing, so once it's read, it's skipped.
 fn read_back(picture: Str) -> List<Text> {
   page = Page.of(picture)
-  var found = List<Text>()
+  var boxes = List<Seen>(), tails = List<(Text, Text, Point)>()
   for y, line in page.lines {
-    for x, char in line {
-      if char is '╭' | '┌' | '╔' and page.at(x + 1, y) is 'a'..='z' {
-        found.push(page.box_at(x, y))
+    var x = 0
+    while x < line.size {
+      if page.at(x, y) is "╭" | "┌" | "╔" and page.at(x + 1, y) is "p" | "r" | "q" {
+        boxes.push(page.box_at(x, y))
+      } else if boxes.first_where(each => each.left == x and each.top < y < each.bottom)
+          is some(box) {
+        x = box.right
+        if page.at(x, y) == "├" {
+          label = Text(page.between(x, line.size, y).split(' ').get(1) else "")
+          x += 1 + unicode.display_width(" {label} ")
+          tails.push((box.title, label, Point { x: x + 1, y }))
+        }
+      } else {
+        expect page.at(x, y) != "├"
       }
 
-      if char != '├' { continue }
-      label = page.word_at(x + 3, y)
-      target = page.follow(x + 4 + label.size, y, label == "(fallback)")
-      found.push("{page.box_at(x, y)} > {label} > {target}")
+      x += 1
     }
   }
 
-  found.sorted()
+  arrows = tails.map(((source, label, start)) => {
+    "{source} > {label} > {page.follow(start, label == "(fallback)", boxes)}"
+  })
+
+  (boxes.map(box => box.title) + arrows).sorted()
 }
 
 fn contents(diagram: Diagram) -> List<Text> {
@@ -121,6 +158,24 @@ fn contents(diagram: Diagram) -> List<Text> {
 test "a reader of the picture finds every box and arrow, and no others" (seed: u64) {
   diagram = tangle(seed, 24)
   expect read_back(as_text(diagram)) == contents(diagram)
+}
+
+test "the reader finds them too with wide, combining and line-drawing characters" (seed: u64) {
+  diagram = awkward_tangle(seed, 16)
+  expect read_back(as_text(diagram)) == contents(diagram)
+}
+
+test "an accent takes no room, and a label that looks like an arrow has spaces round it" {
+  diagram = sketch([
+    "router cafe\u{301}-e\u{301}te\u{301} 0 0",
+    "queue │😀║ 1 0",
+    "cafe\u{301}-e\u{301}te\u{301} > │😀║ ─►",
+  ])
+  expect as_text(diagram).lines().map(line => unicode.nfc(line)) == [
+    "┌router────┐       ╔queue════╗",
+    "│ café-été ├─ ─► ─►║ │😀║    ║",
+    "└──────────┘       ╚═════════╝",
+  ]
 }
 
 test "a picture that's taller than a strip has no seam" {

@@ -1,8 +1,9 @@
-import ./sketches { shop, tangle }
+import ./sketches { awkward_tangle, shop, tangle }
 
 test "a diagram reads back as it was saved" (seed: u64) {
-  diagram = tangle(seed, 12)
-  expect decode(encode(diagram)) == diagram
+  for diagram in [tangle(seed, 12), awkward_tangle(seed, 12)] {
+    expect decode(encode(diagram)) == diagram
+  }
 }
 
 // Returns why the shop can't be read once its file has this change.

@@ -86,3 +86,75 @@ pub fn tangle(seed: u64, size: Int) -> Diagram {
 
   diagram
 }
+
+// Each of these is allowed in a name and in a word.
+pub const awkward_pieces: List<Text> = [
+  // These are wide, or have several characters in one cell.
+  "注文",
+  "한",
+  "😀",
+  "👍🏽",
+  "🇩🇪",
+  "é",
+  "e\u{301}",
+  "क्षि",
+  "กำ",
+  "\u{1112}\u{1161}\u{11ab}",
+  // These join whatever is next to them.
+  "\u{301}",
+  "\u{20e3}",
+  "\u{93f}",
+  "\u{1f3fd}",
+  "\u{d4e}",
+  // The picture and the tables are drawn with these.
+  "│",
+  "║",
+  "╎",
+  "├─",
+  "─",
+  "╌",
+  "►",
+  "┐",
+  "┘",
+  "╰",
+  "┌router─┐",
+  "(fallback)",
+  "→",
+  "\"",
+  "\\",
+  "x",
+]
+
+fn awkward_text(edit rng: random.Rng, gaps: [Str]) -> Text {
+  var text = ""
+  for at in 0..=rng.below(3) {
+    if at > 0 { text += gaps[rng.below(gaps.size)] }
+    text += awkward_pieces[rng.below(awkward_pieces.size)]
+  }
+
+  text
+}
+
+// Returns a tangle whose names and words are hard to draw, or to tell from what's drawn round them.
+pub fn awkward_tangle(seed: u64, size: Int) -> Diagram {
+  var rng = random.new(~seed), diagram = tangle(seed, size)
+  for node in 0..diagram.nodes.size {
+    diagram.rename(node, awkward_text(edit rng, ["", " ", "  ", " → "])) catch Refusal.name_taken {}
+  }
+
+  words = Map.of(["a", "b"], word => (Text(word), awkward_text(edit rng, [""])))
+  for at, node in copy diagram.nodes {
+    if node.kind != :publisher { continue }
+    diagram.set_samples(at, node.samples.map(topic => Topic.parse(reworded("{topic}", words))))
+  }
+
+  for at, arrow in copy diagram.arrows {
+    diagram.relabel(at, Label.parse(reworded("{arrow.label}", words)))
+  }
+
+  diagram
+}
+
+fn reworded(text: Str, words: Map<Text, Text>) -> Text {
+  text.split('.').map(word => Text(words.get(word) else word)).join(".")
+}
