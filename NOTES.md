@@ -24,6 +24,9 @@
 - Topics and names are compared exactly, so case matters.
 - A word can have any visible character but `.`, `*`, `#`, a comma or a space. A box's name can have
   any, with spaces between them.
+- A character that the picture would lose doesn't count as visible: a joining Korean vowel or final
+  consonant outside a syllable, or the 17th character in one cell, such as a letter's 16th accent. A
+  file that has one is refused too.
 - A publisher routes as a routing point does: its arrows have labels, and it can drop a sample.
 - A box can have several fallback arrows, and then all or none of them are followed.
 - The label `(fallback)` means a fallback arrow, when it's typed and in the file.

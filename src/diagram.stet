@@ -84,7 +84,7 @@ pub fn Diagram.exits(self, node: Size) -> List<Size> {
 
 fn name_problem(name: Str) -> Refusal? {
   if unicode.trim(name).is_empty() { return :blank_name }
-  if unicode.trim(name) != name or not name.chars.all(topics.is_visible) { return :bad_name }
+  if unicode.trim(name) != name or not topics.is_drawable(name) { return :bad_name }
   none
 }
 

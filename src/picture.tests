@@ -1,4 +1,7 @@
-import ./sketches { awkward_tangle, shop, sketch, tangle }
+import random
+import ./diagram { Refusal }
+import ./topics
+import ./sketches { awkward_pieces, awkward_tangle, shop, sketch, tangle }
 
 test "each kind of box has its own border, and a fallback is dashed" {
   diagram = sketch([
@@ -176,6 +179,45 @@ test "an accent takes no room, and a label that looks like an arrow has spaces r
     "│ café-été ├─ ─► ─►║ │😀║    ║",
     "└──────────┘       ╚═════════╝",
   ]
+}
+
+test "text that the picture would lose some of is refused" {
+  accents = "\u{301}".repeat(16)
+  text = each(
+    "\u{1161}",
+    "\u{1161}\u{93f}",
+    "a\u{11ab}",
+    "a{accents}",
+    accents,
+    "a\u{d4e}.{"\u{301}".repeat(15)}",
+  )
+  var diagram = shop()
+  expect diagram.rename(0, text) fails Refusal.bad_name
+  expect Label.parse(text) fails topics.Invalid { problem: :bad_character, .. }
+  expect topics.Topic.parse(text) fails topics.Invalid { problem: :bad_character, .. }
+}
+
+test "a letter can have as many accents as a cell holds" {
+  text = "a{"\u{301}".repeat(15)}"
+  diagram = sketch(["router {text} 0 0", "{text} > {text} {text}"])
+  expect read_back(as_text(diagram)) == contents(diagram)
+}
+
+// These are the parts of a Korean syllable. The last two have no width of their own.
+const loose_letters: List<Text> = ["\u{1112}", "\u{1161}", "\u{11ab}"]
+
+test "a name or a label is either refused or drawn whole" (seed: u64) {
+  pieces = awkward_pieces + loose_letters + [".", " "]
+  var rng = random.new(seed), text = ""
+  for _ in 0..=rng.below(4) {
+    times = if rng.below(2) == 0 { 1 } else { 1 + rng.below(20) }
+    text += pieces[rng.below(pieces.size)].repeat(times)
+  }
+
+  var diagram = sketch(["router a 0 0", "queue b 1 0", "a > b c"])
+  diagram.rename(0, text) catch Refusal(_) {}
+  diagram.relabel(0, Label.parse(text)) catch topics.Invalid(_) {}
+  expect read_back(as_text(diagram)) == contents(diagram)
 }
 
 test "a picture that's taller than a strip has no seam" {

@@ -21,16 +21,26 @@ pub Invalid is Shown {
   fn text(self) -> Text { "\"{@text}\" {@problem.message}" }
 }
 
-// Two names that differ only by a character that fails this would look the same in a picture.
-pub fn is_visible(char: Char) -> Bool {
-  unicode.is_printable(char) and not unicode.is_default_ignorable(char)
+// The most characters that a frame of extra/tui keeps in a cell, such as a letter and its accents.
+const max_cell_chars = 16
+
+// Returns true if a picture can show all of this text. Otherwise two names or labels that differ
+// could look the same there.
+pub fn is_drawable(text: Str) -> Bool {
+  // It's drawn between spaces, and an accent at its start shares a cell with the first of them.
+  text.chars.all(char => unicode.is_printable(char) and not unicode.is_default_ignorable(char))
+    and unicode.graphemes(" {text} ").all(cell => {
+      cell.chars.first() is some(base)
+        and unicode.char_width(base) > 0
+        and cell.char_count() <= max_cell_chars
+    })
 }
 
 fn word_problem(word: Str) -> Problem? {
   if word.is_empty() { return :empty_word }
   if word.has('*') { return :partial_wildcard }
   if word.has('#') { return :hash }
-  if word.chars.any(char => char is ' ' | ',' or not is_visible(char)) { return :bad_character }
+  if word.has(' ') or word.has(',') { return :bad_character }
   none
 }
 
@@ -45,6 +55,7 @@ pub fn Pattern.parse(text: Str) -> Pattern {
     }
   }
 
+  if not is_drawable(text) { fail Invalid { text, problem: :bad_character } }
   Pattern { parts }
 }
 
@@ -54,6 +65,7 @@ pub fn Topic.parse(text: Str) -> Topic {
     if word_problem(word) is some(problem) { fail Invalid { text, problem } }
   }
 
+  if not is_drawable(text) { fail Invalid { text, problem: :bad_character } }
   Topic { words: text.split('.').map(word => Text(word)) }
 }
 
