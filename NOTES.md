@@ -34,6 +34,8 @@
   duplicated counts as delivered too.
 - Where loops overlap, not every way round is listed. Removing the last arrow of each one that's
   listed would leave none.
+- Where a loop is listed, a name that has a `→` or starts with `"` is put in quotes, and its own
+  quotes are doubled.
 - The export closes up the sheet's empty columns and rows, and replaces the file that it's given,
   unless that's the diagram.
 - `--check` ignores the difference between LF and CR LF.

@@ -3,7 +3,7 @@ import unicode
 import ./diagram { Diagram }
 import ./picture
 import ./traces { Trace, is_traced, trace_all }
-import ./walk { Loop }
+import ./walk { Loop, is_circle }
 
 pub table Outcome | text: Str {
   delivered       | "delivered"
@@ -24,9 +24,26 @@ pub fn delivery(diagram: Diagram, trace: Trace, queue: Size) -> Fate {
   }
 }
 
+// Without quotes, a box that's named "a → b" would read as two boxes of a loop.
+fn name_in_loop(name: Str) -> Text {
+  if name.contains("→") or name.starts_with(`"`) { "\"{name.replace(`"`, `""`)}\"" } else { name }
+}
+
+// Returns the boxes round a loop, with the first one again at the end.
+fn loop_boxes(diagram: Diagram, found: Loop) -> List<Size> {
+  claim result.size == found.arrows.size + 1
+  claim if is_circle(diagram.arrows, found.arrows) {
+    every step, at in found.arrows {
+      diagram.arrows[at].from == result[step] and diagram.arrows[at].to == result[step + 1]
+    }
+  }
+
+  boxes = found.arrows.map(arrow => diagram.arrows[arrow].from)
+  boxes + [boxes[0]]
+}
+
 fn loop_text(diagram: Diagram, found: Loop) -> Text {
-  names = found.arrows.map(arrow => diagram.nodes[diagram.arrows[arrow].from].name)
-  "{names.join(" → ")} → {names[0]}"
+  loop_boxes(diagram, found).map(node => name_in_loop(diagram.nodes[node].name)).join(" → ")
 }
 
 // These two texts are the box's name, and the number of copies that get there.

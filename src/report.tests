@@ -1,5 +1,6 @@
+import ./hop_model { Run, model_run }
 import ./saved
-import ./sketches { shop, sketch, tangle }
+import ./sketches { awkward_tangle, shop, sketch, tangle }
 
 fn table_lines(diagram: Diagram) -> List<Text> {
   tables(diagram, trace_all(diagram)).lines().map(line => Text(line))
@@ -46,6 +47,18 @@ test "a queue that a loop feeds gets endless copies, and one that gets nothing i
   expect lines.last() == "idle   (no sample)"
 }
 
+test "in a loop, a name that could be taken for several boxes is quoted" {
+  for (name, shown) in [
+    ("a → b", `orders → "a → b" → orders`),
+    (`"a" b`, `orders → """a"" b" → orders`),
+    (`a "b"`, `orders → a "b" → orders`),
+  ] {
+    var diagram = shop()
+    diagram.rename(4, name)
+    expect table_lines(diagram)[8] == "shop       refund.eu.due  in a loop   endless  {shown}"
+  }
+}
+
 test "the document has the picture, and a row for every sample" (seed: u64) {
   diagram = tangle(seed, 12)
   text = document(diagram)
@@ -55,6 +68,156 @@ test "the document has the picture, and a row for every sample" (seed: u64) {
     for topic in node.samples {
       expect rows.any(row => row.size >= 5 and row[0] == node.name and row[1] == "{topic}")
     }
+  }
+}
+
+// Reads the table that has this title. A cell is what's under a heading, so it can have any spaces.
+fn read_table(text: Str, title: Str) -> List<List<Text>> {
+  (_, some(rest)) = text.cut_text("\n{title}\n\n") else panic("there's no such title")
+  lines = rest.cut_text("\n\n").0.lines()
+  rules = lines[1].char_list()
+  var starts = List<Int>()
+  for x in 1..rules.size {
+    if rules[x - 1] == ' ' and rules[x] == '─' { starts.push(x) }
+  }
+
+  lines[2..].map(line => {
+    var cells: List<Text> = [""], seen = ""
+    for char in line.chars {
+      if starts.get(cells.size - 1) == unicode.display_width(seen) { cells.push("") }
+      cells[cells.size - 1].push_char(char)
+      seen.push_char(char)
+    }
+
+    cells.map(cell => Text(cell.trim_end()))
+  })
+}
+
+// Returns the names in a loop's row. Between quotes, → is part of a name, and "" is one quote.
+fn read_loop(text: Str) -> List<Text> {
+  if not text.starts_with(`"`) {
+    (name, some(rest)) = text.cut_text(" → ") else return [text]
+    return [Text(name)] + read_loop(rest)
+  }
+
+  var end = 1
+  while text[end] != '"' or text.get(end + 1) == '"' {
+    end += if text[end] == '"' { 2 } else { 1 }
+  }
+
+  names: List<Text> = [text[1..end].replace(`""`, `"`)]
+  if end + 1 == text.size { return names }
+  names + read_loop(text[end + 1..].strip_prefix(" → ") else panic("no arrow after a name"))
+}
+
+// A sample, and where the model takes it.
+data Sent { publisher: Text, topic: Text, run: Run }
+
+fn send_all(diagram: Diagram) -> List<Sent> {
+  var all = List<Sent>()
+  for at, node in diagram.nodes {
+    for sample in node.samples {
+      topic = sample.words.join(".")
+      all.push(Sent { publisher: node.name, topic, run: model_run(diagram, at, topic) })
+    }
+  }
+
+  all
+}
+
+// Returns the rows for the queues that the sample reaches, and the boxes that drop it.
+fn Sent.rows(self, diagram: Diagram) -> List<List<Text>> {
+  var rows = List<List<Text>>()
+  for at, node in diagram.nodes {
+    if not @run.stops_at(diagram, at) { continue }
+    copies = @run.copies(at)
+    outcome = match (node.kind, copies[..]) {
+      (:queue, "1") => "delivered"
+      (:queue, _) => "duplicated"
+      else => "dropped"
+    }
+
+    rows.push([@publisher, @topic, outcome, copies, node.name])
+  }
+
+  rows
+}
+
+fn any_tangle(seed: u64, is_awkward: Bool) -> Diagram {
+  if is_awkward { awkward_tangle(seed, 9) } else { tangle(seed, 9) }
+}
+
+test "the document's deliveries, drops and summary are the model's" (seed: u64, is_awkward: Bool) {
+  diagram = any_tangle(seed, is_awkward)
+  samples = send_all(diagram)
+  text = document(diagram)
+  rows = samples.map(sent => sent.rows(diagram))
+  expect read_table(text, "Expected deliveries").filter(row => row[2] != "in a loop").sorted()
+    == rows.flat_map(own => copy own).sorted()
+
+  delivered = rows.count(own => own.any(row => row[2] is "delivered" | "duplicated"))
+  duplicated = rows.count(own => own.any(row => row[2] == "duplicated"))
+  dropped = rows.count(own => own.any(row => row[2] == "dropped"))
+  looped = samples.count(sent => sent.run.is_endless.has(true))
+  expect text.contains(
+    "\n{samples.size} samples: {delivered} delivered, {duplicated} duplicated, "
+      + "{dropped} dropped, {looped} in a loop\n"
+  )
+}
+
+test "what the document says each queue gets is what the model brings it" (
+  seed: u64,
+  is_awkward: Bool,
+) {
+  diagram = any_tangle(seed, is_awkward)
+  samples = send_all(diagram)
+  var expected = List<List<Text>>()
+  for at, node in diagram.nodes {
+    if node.kind != :queue { continue }
+    arriving = samples.filter(sent => sent.run.arrivals[at] > 0)
+    if arriving.is_empty() { expected.push([node.name, "(no sample)"]) }
+    for sent in arriving {
+      expected.push([node.name, sent.topic, sent.publisher, sent.run.copies(at)])
+    }
+  }
+
+  expect read_table(document(diagram), "What each queue gets") == expected
+}
+
+// A step from one box to another, by their names.
+data Hop { from: Text, to: Text }
+
+// Takes away the hops that lead to no other, until only circles and the ways into them are left.
+fn has_a_circle(take hops: List<Hop>) -> Bool {
+  onward = hops.filter(hop => hops.any(next => next.from == hop.to))
+  if onward.size == hops.size { not hops.is_empty() } else { has_a_circle(onward) }
+}
+
+test "a sample goes round each loop in the document, and cutting those would leave none" (
+  seed: u64,
+  is_awkward: Bool,
+) {
+  diagram = any_tangle(seed, is_awkward)
+  rows = read_table(document(diagram), "Expected deliveries").filter(row => row[2] == "in a loop")
+  samples = send_all(diagram)
+  expect rows.all(row => samples.any(sent => row[0] == sent.publisher and row[1] == sent.topic))
+  for sent in samples {
+    var hops = List<Hop>(), closing = List<Hop>()
+    for at, arrow in diagram.arrows {
+      if not sent.run.lit[at] { continue }
+      hops.push(Hop { from: diagram.nodes[arrow.from].name, to: diagram.nodes[arrow.to].name })
+    }
+
+    for row in rows {
+      if row[0] != sent.publisher or row[1] != sent.topic { continue }
+      names = read_loop(row[4])
+      way = List.filled_by(names.size - 1, at => Hop { from: names[at], to: names[at + 1] })
+      expect row[3] == "endless" and names.first() == names.last()
+      expect way.all(hop => hops.has(hop)) and Set.of(names).size == way.size
+      closing.push(way[way.size - 1])
+    }
+
+    expect not has_a_circle(hops.filter(hop => not closing.has(hop)))
   }
 }
 

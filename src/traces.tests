@@ -1,3 +1,4 @@
+import ./hop_model { model_exits, model_run }
 import ./sketches { shop, sketch, tangle }
 
 fn summary(diagram: Diagram, trace: Trace) -> Text {
@@ -43,59 +44,6 @@ test "a fallback isn't followed because a matching arrow leads to a dead end" {
 test "each publisher sends just its own samples" {
   diagram = sketch(["publisher a 0 0 x", "publisher b 0 1 x y", "queue q 1 0", "b > q x"])
   expect summaries(diagram) == ["x: dropped a", "x: q 1", "y: dropped b"]
-}
-
-// The model works from the spec's words and the labels' text, and moves messages one hop at a time.
-
-fn model_matches(label: Str, topic: Str) -> Bool {
-  (word, more_words) = topic.cut('.')
-  (part, more_parts) = label.cut('.')
-  if part != "*" and part != word { return false }
-  if more_words is some(words) and more_parts is some(parts) { return model_matches(parts, words) }
-  more_words is none and more_parts is none
-}
-
-fn model_exits(diagram: Diagram, node: Int, topic: Str) -> List<Int> {
-  var matching = List<Int>(), fallbacks = List<Int>()
-  for at, arrow in diagram.arrows {
-    if arrow.from != node { continue }
-    if arrow.label is :fallback {
-      fallbacks.push(at)
-    } else if model_matches("{arrow.label}", topic) {
-      matching.push(at)
-    }
-  }
-
-  if matching.is_empty() { fallbacks } else { matching }
-}
-
-// A message that has made as many hops as there are boxes has been round a loop.
-data Run { arrivals: List<Int>, is_endless: List<Bool>, lit: List<Bool> }
-
-fn model_run(diagram: Diagram, publisher: Int, topic: Str) -> Run {
-  size = diagram.nodes.size
-  var run = Run {
-    arrivals: List.filled(size, 0),
-    is_endless: List.filled(size, false),
-    lit: List.filled(diagram.arrows.size, false),
-  }
-
-  var waiting = List.filled_by(size, node => if node == publisher { 1 } else { 0 })
-  for hops in 0..2 * size {
-    var next = List.filled(size, 0)
-    for node, count in waiting {
-      if count == 0 { continue }
-      if hops < size { run.arrivals[node] += count } else { run.is_endless[node] = true }
-      for exit in model_exits(diagram, node, topic) {
-        run.lit[exit] = true
-        next[diagram.arrows[exit].to] += if hops < size { count } else { 1 }
-      }
-    }
-
-    waiting = next
-  }
-
-  run
 }
 
 test "traces agree with messages that are moved hop by hop" (seed: u64) {
