@@ -8,11 +8,14 @@ import ./layout { Layout, Point, Rect, Wire }
 // the text of a label or a name.
 pub data Ink { style: Style = Style {}, is_heavy: Bool = false }
 
-// How to pick out some of the arrows and boxes. A note goes in a box's bottom border.
+// A note goes in its box's bottom border.
+pub type Notes = Map<Size, Text>
+
+// How to pick out some of the arrows and boxes.
 pub data Marks {
   arrows: Map<Size, Ink> = Map(),
   boxes: Map<Size, Style> = Map(),
-  notes: Map<Size, Text> = Map(),
+  notes: Notes = Map(),
 }
 
 // The corners are top left, top right, bottom left and bottom right.
