@@ -57,8 +57,18 @@ pub fn OpenFile.save(edit self, path: Path, diagram: Diagram) {
   @own_contents = Frozen.of([contents])
 }
 
+// A new diagram has no file yet, and only `is_within` can compare paths that lead to nothing. But
+// it fails on a pipe, so it's kept for that case.
+fn Paths.are_one_file(self) -> Bool {
+  if io.exists(@document) or io.exists(@diagram) {
+    io.is_same_file(@document, @diagram)
+  } else {
+    io.is_within(@document, @diagram)
+  }
+}
+
 pub fn export(paths: Paths, diagram: Diagram) {
-  if io.is_same_file(paths.diagram, paths.document) { fail Failure.same_file }
+  if paths.are_one_file() { fail Failure.same_file }
   io.save_or_print(paths.document, add => add(report.document(diagram)))
 }
 

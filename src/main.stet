@@ -29,6 +29,8 @@ fn export(chosen: Paths) -> u8 {
 }
 
 fn check(chosen: Paths) -> u8 {
+  claim never uses files except [files.read]
+
   if files.is_in_step(chosen, files.read_diagram(chosen.diagram)) { return 0 }
   io.report(1, "routemap: {chosen.document.display()} isn't in step with the diagram")
 }

@@ -41,6 +41,13 @@ test "--export writes the document, under the diagram's name unless it's given o
   })
 }
 
+test "a diagram in another folder is exported to the working folder" with scenarios {
+  scenarios.run(main, autostart: false, files: [("docs/shop.json", saved.encode(shop()))], () => {
+    expect run_command("docs/shop.json --export") == CommandResult {}
+    expect read_file("shop.routing.txt") == report.document(shop())
+  })
+}
+
 test "--check passes until the diagram changes" with scenarios {
   with_shop(() => {
     expect run_command("shop.json --check").exit_code == 2
@@ -125,6 +132,15 @@ test "a new diagram is drawn, saved and exported" with scenarios {
     expect saved_diagram("new.json")
       == sketch(["publisher web 0 0 hit.home", "queue log 1 0", "web > log hit.*"])
     expect run_command("new.json --check") == CommandResult {}
+  })
+}
+
+test "an export can't take the place of a diagram that hasn't been saved yet" with scenarios {
+  with_shop(() => {
+    app = open("new.json --out ./new.json")
+    press(app, "e", "Not exported: the export would overwrite the diagram")
+    press(app, "ulog\r", "log gets")
+    expect quit(app) == 0 and saved_diagram("new.json") == sketch(["queue log 0 0"])
   })
 }
 
