@@ -226,6 +226,15 @@ fn way(from: Place, to: Place) -> Text {
 
 type Edit = rename | move | set_samples | remove_box | add_arrow | relabel | remove_arrow
 
+fn Model.allows(self, change: Edit, box: Int) -> Bool {
+  match change {
+    :rename | :move | :remove_box => true
+    :set_samples => @boxes[box].kind == :publisher
+    :add_arrow => @boxes[box].kind != :queue
+    :relabel | :remove_arrow => @links.any(link => link.from == @boxes[box].name)
+  }
+}
+
 // Makes the edit in the model, at one of its boxes, and types it into the editor. No box has
 // `fresh` as its name or its row.
 fn edit_both(
@@ -235,7 +244,8 @@ fn edit_both(
   fresh: Int,
   edit rng: random.Rng,
 ) {
-  at = rng.below(model.boxes.size)
+  suitable = List.filled_by(model.boxes.size, at => at).filter(at => model.allows(change, at))
+  at = rng.choice(suitable) else return
   box = copy model.boxes[at]
   _ = editor.press(way(editor.app.cursor, box.place))
   match change {
@@ -251,7 +261,7 @@ fn edit_both(
       model.boxes[at].place = Place { column: rng.below(4), row: fresh }
       _ = editor.press("m{way(box.place, model.boxes[at].place)}\r")
     }
-    :set_samples => if box.kind is :publisher {
+    :set_samples => {
       _ = editor.press("t{erase_line}{fresh}\r")
       model.boxes[at].samples = [Topic { words: ["{fresh}"] }]
     }
@@ -262,13 +272,12 @@ fn edit_both(
     }
     :add_arrow => {
       target = model.boxes[rng.below(model.boxes.size)]
-      if box.kind is :queue or target.kind is :publisher { return }
+      if target.kind is :publisher { return }
       _ = editor.press("a{way(box.place, target.place)}\r{fresh}\r")
       model.links.push(Link { from: box.name, to: target.name, label: "{fresh}" })
     }
     :relabel | :remove_arrow => {
       exits = model.links.count(link => link.from == box.name)
-      if exits == 0 { return }
 
       // The arrow that has to change is the one that the screen says is picked.
       screen = editor.press("\t".repeat(1 + rng.below(exits)))
@@ -291,8 +300,7 @@ test "a typed edit changes just what was picked, asks to be saved, and can be un
   set_time_limit(120s)
   var rng = random.new(seed), editor = Editor(tangle(seed, 8), (60, 12))
   var model = Model.of(editor.diagram())
-  for fresh in 4..10 {
-    if model.boxes.is_empty() { break }
+  for fresh in 4..20 {
     before = model.sorted()
     editor.app.is_unsaved = false
     edit_both(edit model, edit editor, Edit.all[rng.below(Edit.all.size)], fresh, edit rng)
