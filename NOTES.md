@@ -7,6 +7,8 @@
   as caught in the loop, and a queue that the loop feeds gets "endless" copies.
 - **Is there a wildcard for several words, like AMQP's `#`?** The spec has only the one-word kind, so
   `#` is refused, and isn't taken for a plain word.
+- **Should text that only looks the same count as the same?** Here it doesn't, so `é` typed as one
+  character doesn't match `e` with a combining accent, and two boxes can be named one of each.
 
 ## Rules that must always hold
 1. A wildcard stands for exactly one word of a topic, and every other word has to be the same.
