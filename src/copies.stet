@@ -99,10 +99,40 @@ pub fn count_copies(diagram: Diagram, lit: [Bool], start: Size, walk: Walk) -> L
       is_counted(arrows, lit, ranks, start, copies, walk.order[later])
     }
 
+    spec before = copies
     copies[node] = copies_at(diagram.arrows, lit, walk.ranks, start, copies, node)
+
+    // No box that's been counted depends on this one's number, so they're all still right.
+    prove every later in rank..walk.order.size {
+      is_counted(arrows, lit, ranks, start, copies, walk.order[later])
+    } by {
+      stays_counted(arrows, lit, ranks, start, before, copies, walk.order[later])
+    }
   }
 
   copies
+}
+
+// A box's count depends only on the boxes that lead on to it.
+proof fn stays_counted(
+  arrows: [Arrow],
+  lit: [Bool],
+  ranks: [Size?],
+  start: Int,
+  before: [Copies],
+  after: [Copies],
+  node: Int,
+) {
+  require every arrow in arrows {
+    if arrow.to == node and leads_on(ranks, arrow) {
+      before.get(arrow.from) == after.get(arrow.from)
+    }
+  }
+
+  claim if before.get(node) == after.get(node)
+      and is_counted(arrows, lit, ranks, start, before, node) {
+    is_counted(arrows, lit, ranks, start, after, node)
+  }
 }
 
 // The count never loses a message: each box that the walk reaches gets a copy.
