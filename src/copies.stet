@@ -94,7 +94,6 @@ pub fn count_copies(diagram: Diagram, lit: [Bool], start: Size, walk: Walk) -> L
 
   var copies = List.filled(diagram.nodes.size, Copies.of(0))
   for rank, node in reverse walk.order {
-    invariant copies.size == diagram.nodes.size
     invariant every later in rank..walk.order.size {
       is_counted(arrows, lit, ranks, start, copies, walk.order[later])
     }
