@@ -223,3 +223,15 @@ test "whatever fails, the file holds a whole diagram, and a clean exit means it'
     expect if exit_code == 0 { size == 8 } else { 6 <= size <= 8 }
   })
 }
+
+test "e doesn't put an old diagram back in the document after a pull" with scenarios {
+  with_shop(() => {
+    app = open("shop.json")
+    write_file("shop.json", saved.encode(shop()).replace("billing", "invoices"))
+    expect run_command("shop.json --export") == CommandResult {}
+    app.type_text("e")
+    wait(1s)
+    expect run_command("shop.json --check") == CommandResult {}
+    expect screen(app).contains("Not exported: another program has changed the file")
+  })
+}
