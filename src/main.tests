@@ -1,4 +1,5 @@
 // These tests run the real main on a simulated machine. Time is simulated, so waiting takes none.
+import random
 import tasks
 import extra/tui
 import server/scenarios {
@@ -233,5 +234,39 @@ test "e doesn't put an old diagram back in the document after a pull" with scena
     wait(1s)
     expect run_command("shop.json --check") == CommandResult {}
     expect screen(app).contains("Not exported: another program has changed the file")
+  })
+}
+
+test "whoever has changed the diagram, e puts the document in step or leaves it alone" (seed: u64)
+    with scenarios {
+  set_time_limit(120s)
+  with_shop(() => {
+    var rng = random.new(seed), is_changed_elsewhere = false
+    name = if rng.below(2) == 0 { "shop" } else { "new" }
+    app = open("{name}.json")
+    for step in 0..3 {
+      match rng.below(4) {
+        0 => app.type_text("jumine {step}\r")
+        1 => app.type_text("z")
+        2 => {
+          write_file("{name}.json", saved.encode(sketch(["queue theirs{step} 0 0"])))
+          is_changed_elsewhere = true
+        }
+        else => {}
+      }
+
+      write_file("{name}.routing.txt", "as it was")
+      app.type_text("e")
+      wait(1s)
+      on_disk = if read_file("{name}.json") is some(text) {
+        saved.decode(text)
+      } else {
+        Diagram.new()
+      }
+
+      expected = if is_changed_elsewhere { Text("as it was") } else { report.document(on_disk) }
+      expect read_file("{name}.routing.txt") == expected
+      expect screen(app).contains(if is_changed_elsewhere { "Not exported" } else { "Exported to" })
+    }
   })
 }
