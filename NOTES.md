@@ -40,6 +40,7 @@
   quotes are doubled.
 - The export closes up the sheet's empty columns and rows, and replaces the file that it's given,
   unless that's the diagram.
+- `e` exports nothing if another program has changed the diagram's file since it was opened or saved.
 - `--check` ignores the difference between LF and CR LF.
 - A change is saved within a quarter of a second, and on the way out. Just looking writes nothing.
 - If a save fails, the title bar says why, and it's tried again. If it still fails on the way out,

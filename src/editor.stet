@@ -35,7 +35,7 @@ fn write_files(paths: Paths, edit state: State) {
   }
 
   if replace(edit state.app.wants_export, false) {
-    files.export(paths, state.app.sheet.diagram) catch e {
+    state.file.export(paths, state.app.sheet.diagram) catch e {
       return state.app.warn("Not exported: {e}")
     }
 

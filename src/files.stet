@@ -40,6 +40,10 @@ pub fn open(path: Path) -> (OpenFile, Diagram) {
   (OpenFile { own_contents: Frozen.of([contents]) }, decode(contents))
 }
 
+fn OpenFile.check_own(self, found: [u8]) {
+  if not @own_contents.value.any(own => own == found) { fail Failure.changed_elsewhere }
+}
+
 // The screen is frozen while a save waits for another editor's.
 const max_wait = 2s
 
@@ -47,10 +51,7 @@ pub fn OpenFile.save(edit self, path: Path, diagram: Diagram) {
   contents = saved.encode(diagram).into_bytes()
   @own_contents.edit_value(all => { _ = all.push_unique(contents) })
   io.update(path, wait: max_wait, found => {
-    if found is some(bytes) and not @own_contents.value.any(own => own == bytes) {
-      fail Failure.changed_elsewhere
-    }
-
+    if found is some(bytes) { @check_own(bytes) }
     copy contents
   })
 
@@ -70,6 +71,16 @@ fn Paths.are_one_file(self) -> Bool {
 pub fn export(paths: Paths, diagram: Diagram) {
   if paths.are_one_file() { fail Failure.same_file }
   io.save_or_print(paths.document, add => add(report.document(diagram)))
+}
+
+// If another program has changed the diagram, the document may be newer than what's on the screen.
+pub fn OpenFile.export(self, paths: Paths, diagram: Diagram) {
+  // A pipe can't be read a second time.
+  if io.stat(paths.diagram) is some(stat) and stat.kind is :file {
+    @check_own(io.read(paths.diagram))
+  }
+
+  export(paths, diagram)
 }
 
 // Returns true if the document is just what an export would write now. A checkout may have changed

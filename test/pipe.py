@@ -1,7 +1,10 @@
 #!/usr/bin/env python3
 """Exports from a pipe and to one, as a shell's <(…) and >(…) do. Their paths can't be resolved."""
 import os
+import pty
+import select
 import subprocess
+import termios
 from pathlib import Path
 
 DIAGRAM = b'{"boxes": [{"name": "log", "kind": "queue", "column": 0, "row": 0}], "arrows": []}'
@@ -24,3 +27,22 @@ export("one.json", f"/dev/fd/{writer}", writer)
 os.close(writer)
 with open(reader, "rb") as pipe:
     assert pipe.read() == Path("one.txt").read_bytes()
+
+# The editor exports what it read from a pipe, though there's nothing left there to compare it with.
+reader, writer = os.pipe()
+os.write(writer, DIAGRAM)
+os.close(writer)
+keyboard, terminal = pty.openpty()
+termios.tcsetwinsize(terminal, (24, 80))
+command = [os.environ["PROGRAM"], f"/dev/fd/{reader}", "--out", "two.txt"]
+editor = subprocess.Popen(command, stdin=terminal, stdout=terminal, pass_fds=[reader])
+try:
+    shown = b""
+    while b"queue" not in shown:
+        assert select.select([keyboard], [], [], 60)[0]
+        shown += os.read(keyboard, 4096)
+    os.write(keyboard, b"eq")
+    assert editor.wait(60) == 0
+finally:
+    editor.kill()
+assert Path("two.txt").read_bytes() == Path("one.txt").read_bytes()
