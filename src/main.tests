@@ -270,3 +270,12 @@ test "whoever has changed the diagram, e puts the document in step or leaves it 
     }
   })
 }
+
+test "a change is saved before Ctrl-Z suspends the editor" with scenarios {
+  with_shop(() => {
+    app = open("shop.json")
+    app.type_text("juone\r\x1a")
+    wait(1s)
+    expect saved_diagram("shop.json").nodes.size == 7
+  })
+}
