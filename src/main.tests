@@ -1,6 +1,7 @@
 // These tests run the real main on a simulated machine. Time is simulated, so waiting takes none.
 import random
 import tasks
+import unix
 import extra/tui
 import server/scenarios {
   CommandResult, HostProcess, becomes_true, check_all_or_nothing, read_file, run_command,
@@ -277,5 +278,45 @@ test "a change is saved before Ctrl-Z suspends the editor" with scenarios {
     app.type_text("juone\r\x1a")
     wait(1s)
     expect saved_diagram("shop.json").nodes.size == 7
+  })
+}
+
+const some_edits: List<Text> = ["juone\r", "lrtwo\r", "x", "\tx", "z", "y", "\r2\r"]
+
+// These leave a page, a question, a move or a new arrow open.
+const unfinished_steps: List<Text> = ["", "?", "\r", "m", "a"]
+
+type Leaving = typed(Text) | signal(unix.SignalKind)
+
+const ways_to_leave: List<Leaving> = [
+  :typed("\x1bq"),
+  :typed("\x03"),
+  :typed("\x1a"),
+  :signal(:hup),
+  :signal(:int),
+  :signal(:term),
+]
+
+test "however and whenever I leave, the file is what it would be had I waited" (seed: u64)
+    with scenarios {
+  set_time_limit(120s)
+  way = each(ways_to_leave)
+  with_shop(() => {
+    var rng = random.new(seed), keys = ""
+    for _ in 0..=rng.below(3) { keys += some_edits[rng.below(some_edits.size)] }
+    keys += unfinished_steps[rng.below(unfinished_steps.size)]
+    write_file("patient.json", saved.encode(shop()))
+    open("patient.json").type_text(keys)
+
+    app = open("shop.json")
+    app.type_text(keys)
+    wait(Duration.from_ms(1 + rng.below(300)))
+    match way {
+      :typed(key) => app.type_text(key)
+      :signal(kind) => app.signal(kind)
+    }
+
+    wait(1s)
+    expect saved_diagram("shop.json") == saved_diagram("patient.json")
   })
 }
