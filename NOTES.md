@@ -42,7 +42,8 @@
   unless that's the diagram.
 - `e` exports nothing if another program has changed the diagram's file since it was opened or saved.
 - `--check` ignores the difference between LF and CR LF.
-- A change is saved within a quarter of a second, and on the way out. Just looking writes nothing.
+- A change is saved within a quarter of a second, on the way out, and before Ctrl-Z suspends the
+  program. Just looking writes nothing.
 - If a save fails, the title bar says why, and it's tried again. If it still fails on the way out,
   the diagram's JSON is printed. That's also what happens if another program has changed the file.
 - Undo goes back as far as the start of the session.

@@ -30,7 +30,14 @@ fn save(paths: Paths, edit state: State) {
 
 // Editing goes on after a save fails, and the save is tried again.
 fn write_files(paths: Paths, edit state: State) {
-  if state.app.is_unsaved and ui.every("save", save_interval) {
+  // The timer won't run while Ctrl-Z has the program stopped.
+  var is_suspending = false
+  ui.intercept_keys(event => {
+    is_suspending = event is :key(:char('z'), :ctrl)
+    false
+  })
+
+  if state.app.is_unsaved and (ui.every("save", save_interval) or is_suspending) {
     save(paths, edit state) catch e { state.app.save_problem = "{e}" }
   }
 
