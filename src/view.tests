@@ -147,6 +147,20 @@ test "the lit sample follows an edit at once, and goes out if it's removed" {
   expect not editor.press("ht{erase_line}other\r").contains("▸")
 }
 
+const two_shops: List<Str> = ["publisher eu 0 0 paid", "publisher us 0 1 paid due"]
+
+test "the light doesn't jump to another publisher's sample" {
+  var editor = Editor(sketch(two_shops))
+  expect editor.send(" ").contains("▸ eu: paid")
+  expect not editor.press("x").contains("▸")
+}
+
+test "the light stays on when a sample is added above it" {
+  var editor = Editor(sketch(two_shops))
+  expect editor.send("[").contains("▸ us: due")
+  expect editor.press("t new\r").contains("▸ us: due")
+}
+
 test "an arrow is drawn from one box to another, and one with no label is a fallback" {
   var editor = Editor(sketch(["router a 0 0", "queue b 1 0"]))
   _ = editor.press("al\rx.*\rha\r\r")
