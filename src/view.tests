@@ -331,6 +331,39 @@ test "a typed edit changes just what was picked, asks to be saved, and can be un
   }
 }
 
+// Returns the lit sample's publisher and topic.
+fn Editor.lit_sample(self) -> (Text, Topic)? {
+  sample = @app.sheet.traces[(try @app.lit).sample].sample
+  (@diagram().nodes[sample.publisher].name, sample.topic)
+}
+
+test "through any edit, undo and redo, the same sample is lit for as long as it's there" (
+  seed: u64,
+) {
+  set_time_limit(120s)
+  var rng = random.new(seed), editor = Editor(tangle(seed, 16), (60, 12))
+  var model = Model.of(editor.diagram())
+  for fresh in 4..12 {
+    _ = editor.press("[".repeat(1 + rng.below(6)))
+    (publisher, topic) = editor.lit_sample() else return
+    before = copy model
+    change = Edit.all[rng.below(Edit.all.size)]
+    edit_both(edit model, edit editor, change, fresh, edit rng)
+
+    // The model's boxes keep their positions through a rename, and their names through the rest.
+    boxes = if change is :rename { before.boxes } else { model.boxes }
+    at = boxes.find_where(box => box.name == publisher and box.samples.has(topic))
+    after = at.map(found => (model.boxes[found].name, topic))
+    expect editor.lit_sample() == after
+    if after is none or model == before { continue }
+
+    for (key, expected) in [("z", some((publisher, topic))), ("y", after)] {
+      _ = editor.press(key)
+      expect editor.lit_sample() == expected
+    }
+  }
+}
+
 test "v shows the tables, which scroll both ways" {
   var editor = Editor(shop(), (50, 12))
   expect editor.press("v").contains("shop       order.eu.paid  duplicated  2")
