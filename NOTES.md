@@ -46,4 +46,5 @@
   program. Just looking writes nothing.
 - If a save fails, the title bar says why, and it's tried again. If it still fails on the way out,
   the diagram's JSON is printed. That's also what happens if another program has changed the file.
+- A sample stays lit through an edit, unless that removes it or its publisher.
 - Undo goes back as far as the start of the session.

@@ -6,6 +6,7 @@ import ./diagram { Arrow, Coordinate, Diagram, Kind, Label, Place, Refusal }
 import ./flight { Flight }
 import ./sheet { Sheet }
 import ./topics
+import ./traces { Sample }
 import ./viewport { Viewport }
 
 // The sample whose path is lit, as its position in the sheet's traces.

@@ -43,11 +43,22 @@ fn App.change<E>(edit self, apply: fn(edit Diagram) fails E) {
 fn App.replace_diagram(edit self, diagram: Diagram) {
   @is_unsaved = true
   before = replace(edit @sheet, Frozen.of(Sheet.new(diagram)))
-  sample = (@lit.take() else return).sample
-  trace = @sheet.traces.get(sample) else return
-  if trace.sample.topic == before.traces[sample].sample.topic {
-    @lit = Lit { sample, flight: Flight.landed(trace) }
-  }
+  lit = @lit.take() else return
+  sample = same_sample(before.value, lit.sample, @sheet.value) else return
+  @lit = Lit { sample, flight: Flight.landed(@sheet.traces[sample]) }
+}
+
+// Finds a sample again after one edit, which may have renamed or moved its publisher, but not both.
+fn same_sample(before: Sheet, was_at: Size, after: Sheet) -> Size? {
+  wanted = before.traces[was_at].sample
+  box = before.diagram.nodes[wanted.publisher]
+  publisher = try (after.diagram.node_named(box.name) else after.diagram.node_at(box.place))
+
+  // A publisher can list a topic twice.
+  List<Size>
+    .filled_by(after.traces.size, at => at)
+    .filter(at => after.traces[at].sample == Sample { ..wanted, publisher })
+    .min_by(at => (at - was_at).abs())
 }
 
 pub fn App.undo(edit self) {

@@ -161,6 +161,12 @@ test "the light stays on when a sample is added above it" {
   expect editor.press("t new\r").contains("▸ us: due")
 }
 
+test "of two samples that are alike, the one that's lit stays lit" {
+  var editor = Editor(sketch(["publisher p 0 0 a a b"]))
+  _ = editor.send("  ")
+  expect editor.press("luq\r ").contains("▸ p: b")
+}
+
 test "an arrow is drawn from one box to another, and one with no label is a fallback" {
   var editor = Editor(sketch(["router a 0 0", "queue b 1 0"]))
   _ = editor.press("al\rx.*\rha\r\r")
