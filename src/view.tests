@@ -72,6 +72,13 @@ test "the list says where each sample goes" {
   expect screen.contains("shop: login           ✗ dropped at shop")
 }
 
+test "in the list, one copy in a queue named \"q (2 copies)\" doesn't read as two in q" {
+  var diagram = sketch(["publisher p 0 0 a", "queue q 1 0", "p > q a"])
+  diagram.rename(1, "q (2 copies)")
+  var editor = Editor(diagram)
+  expect editor.press("").contains(`p: a   ► "q (2 copies)"`)
+}
+
 test "Space sends each sample in turn and lights its path, and Esc puts the light out" {
   var editor = Editor(shop())
   expect not editor.press(" ").contains("━")
