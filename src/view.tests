@@ -1,9 +1,11 @@
 // A Session runs the view with no terminal.
 import random
 import ./diagram { Diagram, Node, Place }
+import ./report
 import ./saved
 import ./sketches { shop, sketch, tangle }
 import ./topics { Topic }
+import ./traces
 
 data Editor { app: App, session: ui.Session }
 
@@ -77,6 +79,49 @@ test "in the list, one copy in a queue named \"q (2 copies)\" doesn't read as tw
   diagram.rename(1, "q (2 copies)")
   var editor = Editor(diagram)
   expect editor.press("").contains(`p: a   ► "q (2 copies)"`)
+}
+
+// Returns what the list says becomes of the first sample, whose topic has to be "a".
+fn first_row(diagram: Diagram) -> Text {
+  var editor = Editor(diagram, (120, 10))
+  (_, some(rest)) = editor.press("").cut_text(": a ") else panic("it isn't listed")
+  rest.cut('\n').0.trim()
+}
+
+fn first_fates(diagram: Diagram) -> List<(report.Outcome, Text)> {
+  report.fates(diagram, traces.trace_all(diagram)[0]).map(fate => (fate.outcome, fate.place))
+}
+
+// Returns a diagram whose sample just stops at one box, which is named to imitate this row.
+fn impostor(row: Str) -> Diagram? {
+  for (lead, kind) in [("► ", "queue"), ("✗ dropped at ", "router")] {
+    name = row.strip_prefix(lead) else continue
+    var diagram = sketch(["publisher (p) 0 0 a", "{kind} box 1 0", "(p) > box a"])
+    diagram.rename(1, name)
+    return diagram
+  }
+
+  none
+}
+
+test "no name makes a sample's row in the list read as one with other fates" (seed: u64) {
+  var rng = random.new(seed)
+  var lines: List<Text> = ["publisher p 0 0 a"]
+  for at in 0..=rng.below(3) {
+    kind = if rng.below(2) == 0 { "queue" } else { "router" }
+    lines.push("{kind} b{at} 1 {at}")
+    for _ in 0..=rng.below(2) { lines.push("p > b{at} a") }
+    if kind == "router" and rng.below(2) == 0 { lines.push("b{at} > b{at} a") }
+  }
+
+  var diagram = sketch(lines.map(line => line[..]))
+
+  // The second impostor imitates however the first was shown.
+  for _ in 0..2 {
+    other = impostor(first_row(diagram)) else return
+    expect (first_row(other) == first_row(diagram)) == (first_fates(other) == first_fates(diagram))
+    diagram = other
+  }
 }
 
 test "Space sends each sample in turn and lights its path, and Esc puts the light out" {
