@@ -36,8 +36,8 @@
   duplicated counts as delivered too.
 - Where loops overlap, not every way round is listed. Removing the last arrow of each one that's
   listed would leave none.
-- Where a loop is listed, a name that has a `→` or starts with `"` is put in quotes, and its own
-  quotes are doubled.
+- In a loop's row, and in the screen's list of samples, a name is put in quotes if it has a `→` or
+  two spaces in a row, starts with `"` or ends with ` copies)`. Its own quotes are doubled.
 - The export closes up the sheet's empty columns and rows, and replaces the file that it's given,
   unless that's the diagram.
 - `e` exports nothing if another program has changed the diagram's file since it was opened or saved.

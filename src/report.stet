@@ -24,9 +24,12 @@ pub fn delivery(diagram: Diagram, trace: Trace, queue: Size) -> Fate {
   }
 }
 
-// Without quotes, a box that's named "a → b" would read as two boxes of a loop.
-fn name_in_loop(name: Str) -> Text {
-  if name.contains("→") or name.starts_with(`"`) { "\"{name.replace(`"`, `""`)}\"" } else { name }
+// Quotes a name that could be misread in a line of text. "a → b" could be two boxes of a loop, two
+// spaces could start another fate, and "q (2 copies)" could be a duplicate.
+pub fn name_in_line(name: Str) -> Text {
+  is_misleading =
+    name.contains("→") or name.contains("  ") or name.ends_with(" copies)") or name.starts_with(`"`)
+  if is_misleading { "\"{name.replace(`"`, `""`)}\"" } else { name }
 }
 
 // Returns the boxes round a loop, with the first one again at the end.
@@ -43,7 +46,7 @@ fn loop_boxes(diagram: Diagram, found: Loop) -> List<Size> {
 }
 
 fn loop_text(diagram: Diagram, found: Loop) -> Text {
-  loop_boxes(diagram, found).map(node => name_in_loop(diagram.nodes[node].name)).join(" → ")
+  loop_boxes(diagram, found).map(node => name_in_line(diagram.nodes[node].name)).join(" → ")
 }
 
 // These two texts are the box's name, and the number of copies that get there.

@@ -51,6 +51,7 @@ test "in a loop, a name that could be taken for several boxes is quoted" {
   for (name, shown) in [
     ("a → b", `orders → "a → b" → orders`),
     (`"a" b`, `orders → """a"" b" → orders`),
+    ("a  ↻ loop b", `orders → "a  ↻ loop b" → orders`),
     (`a "b"`, `orders → a "b" → orders`),
   ] {
     var diagram = shop()

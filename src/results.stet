@@ -4,7 +4,7 @@ import extra/term_ui as ui
 import extra/tui { Run, Style }
 import ./app { App }
 import ./flight { outcome_style }
-import ./report { Fate }
+import ./report { Fate, name_in_line }
 import ./sheet { Sheet }
 
 const list_height = 5
@@ -45,9 +45,9 @@ pub fn sample_list(app: App) {
 
 fn fate_text(fate: Fate) -> Text {
   match fate.outcome {
-    :delivered => "► {fate.place}"
-    :duplicated => "► {fate.place} ({fate.copies} copies)"
-    :dropped => "✗ dropped at {fate.place}"
+    :delivered => "► {name_in_line(fate.place)}"
+    :duplicated => "► {name_in_line(fate.place)} ({fate.copies} copies)"
+    :dropped => "✗ dropped at {name_in_line(fate.place)}"
     :looped => "↻ loop {fate.place}"
   }
 }
