@@ -39,6 +39,10 @@ fn check(chosen: Paths) -> u8 {
 fn complain(message: Str) -> u8 { io.report(2, "routemap: {system.unquoted_line(message)}") }
 
 fn run(options: Options, chosen: Paths) -> u8 {
+  // Only an export and the editor write files, and `--check` starts neither.
+  claim never uses files except [files.read, files.export, editor.run]
+  claim if options.check { files.export never called and editor.run never called }
+
   if options.export { return export(chosen) }
   if options.check { return check(chosen) }
   edit_on_screen(chosen)
