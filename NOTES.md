@@ -9,6 +9,19 @@
   `#` is refused, and isn't taken for a plain word.
 - **Should text that only looks the same count as the same?** Here it doesn't, so `é` typed as one
   character doesn't match `e` with a combining accent, and two boxes can be named one of each.
+  The export then shows `café` dropped beside an arrow labeled `café`. Both could be normalized.
+- **Should every box that a sample goes round be shown as in a loop?** Here only the listed loops
+  are. With a → b → a and a → c → b, only the first is listed, and c isn't marked "loop". There can
+  be too many ways round to list, but each group of boxes that feed each other could be.
+- **Is a loop that two parallel arrows close one loop or two?** Here it's two, and since a row names
+  only boxes, the two rows are the same. They could be merged, or give the arrow's label.
+- **May a publisher list one topic twice?** Here that's two samples. Its queue has two rows of one
+  copy each, and isn't said to get a duplicate. The repeat could be refused.
+- **Where should a diagram go that can't be saved when the terminal is closed?** Here it's printed to
+  the closed terminal, so the changes since the last save are lost. The title bar warns of a save
+  that has failed. A rescue file would keep them, but the program would need leave to write one.
+- **Should a name or a word be allowed a joiner or a variation selector?** Here those count as
+  invisible, so Persian with a zero-width non-joiner is refused, and so are some emoji, such as ⚠️.
 
 ## Rules that must always hold
 1. A wildcard stands for exactly one word of a topic, and every other word has to be the same.
@@ -34,8 +47,8 @@
 - The label `(fallback)` means a fallback arrow, when it's typed and in the file.
 - A sample can have several outcomes at once, and the summary counts it under each. One that's
   duplicated counts as delivered too.
-- Where loops overlap, not every way round is listed. Removing the last arrow of each one that's
-  listed would leave none.
+- Where loops overlap, not every way round is listed, but each has the last arrow of one that is.
+  Removing those arrows may still leave a loop, since a fallback arrow can then be followed.
 - In a loop's row, and in the screen's list of samples, a name is put in quotes if it has a `→` or
   two spaces in a row, starts with `"` or ends with ` copies)`. Its own quotes are doubled.
 - The export closes up the sheet's empty columns and rows, and replaces the file that it's given,
