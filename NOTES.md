@@ -1,27 +1,7 @@
 # Notes
 
 ## Open questions
-- **Does a message arrive twice when two arrows from one box lead it to the same queue?** Here it
-  does: every arrow that matches carries its own copy. Some brokers merge such copies.
-- **Does the broker stop a message that comes round again?** Here it doesn't. The sample is reported
-  as caught in the loop, and a queue that the loop feeds gets "endless" copies.
-- **Is there a wildcard for several words, like AMQP's `#`?** The spec has only the one-word kind, so
-  `#` is refused, and isn't taken for a plain word.
-- **Should text that only looks the same count as the same?** Here it doesn't, so `é` typed as one
-  character doesn't match `e` with a combining accent, and two boxes can be named one of each.
-  The export then shows `café` dropped beside an arrow labeled `café`. Both could be normalized.
-- **Should every box that a sample goes round be shown as in a loop?** Here only the listed loops
-  are. With a → b → a and a → c → b, only the first is listed, and c isn't marked "loop". There can
-  be too many ways round to list, but each group of boxes that feed each other could be.
-- **Is a loop that two parallel arrows close one loop or two?** Here it's two, and since a row names
-  only boxes, the two rows are the same. They could be merged, or give the arrow's label.
-- **May a publisher list one topic twice?** Here that's two samples. Its queue has two rows of one
-  copy each, and isn't said to get a duplicate. The repeat could be refused.
-- **Where should a diagram go that can't be saved when the terminal is closed?** Here it's printed to
-  the closed terminal, so the changes since the last save are lost. The title bar warns of a save
-  that has failed. A rescue file would keep them, but the program would need leave to write one.
-- **Should a name or a word be allowed a joiner or a variation selector?** Here those count as
-  invisible, so Persian with a zero-width non-joiner is refused, and so are some emoji, such as ⚠️.
+None.
 
 ## Rules that must always hold
 1. A wildcard stands for exactly one word of a topic, and every other word has to be the same.
@@ -47,8 +27,6 @@
 - The label `(fallback)` means a fallback arrow, when it's typed and in the file.
 - A sample can have several outcomes at once, and the summary counts it under each. One that's
   duplicated counts as delivered too.
-- Where loops overlap, not every way round is listed, but each has the last arrow of one that is.
-  Removing those arrows may still leave a loop, since a fallback arrow can then be followed.
 - In a loop's row, and in the screen's list of samples, a name is put in quotes if it has a `→` or
   two spaces in a row, starts with `"` or ends with ` copies)`. Its own quotes are doubled.
 - The export closes up the sheet's empty columns and rows, and replaces the file that it's given,
@@ -61,3 +39,19 @@
   the diagram's JSON is printed. That's also what happens if another program has changed the file.
 - A sample stays lit through an edit, unless that removes it or its publisher.
 - Undo goes back as far as the start of the session.
+
+The owner has settled these:
+- A topic that one publisher lists twice is one sample, at its first position, whether it's typed or
+  in the file. The file keeps the repeat until an edit is saved. The same topic from two publishers
+  is two samples.
+- A sample's loop rows that would read the same are one row, at the first one's position, in the
+  list, the tables and the export.
+- Each matching arrow carries its own copy, even to the same queue.
+- A loop gives endless copies, to every box that it feeds.
+- Where loops overlap, not every way round is listed, but each has the last arrow of one that is.
+  Only the boxes of listed loops are marked. Removing those last arrows may still leave a loop, since
+  a fallback arrow can then be followed.
+- `#` is refused, in a label and in a topic.
+- The two spellings of `é` differ, because a broker compares bytes.
+- Joiners and variation selectors are refused, in a name and in a word.
+- An export through a link into another folder is refused.
