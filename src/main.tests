@@ -7,7 +7,7 @@ import server/scenarios {
   CommandResult, HostProcess, becomes_true, check_all_or_nothing, read_file, run_command,
   start_command, write_file, main_host, wait,
 }
-import ./diagram { Diagram }
+import ./diagram { Diagram, Place }
 import ./report
 import ./saved
 import ./sketches { shop, sketch }
@@ -318,5 +318,31 @@ test "however and whenever I leave, the file is what it would be had I waited" (
 
     wait(1s)
     expect saved_diagram("shop.json") == saved_diagram("patient.json")
+  })
+}
+
+fn their_shop() -> Text { saved.encode(shop()).replace("billing", "invoices") }
+
+fn shop_with_queue(name: Str) -> Diagram {
+  var diagram = shop()
+  diagram.add_node(name, :queue, Place { column: 0, row: 1 })
+  diagram
+}
+
+// Returns an editor that can't save its new queue, audit, as another program has changed the file.
+fn open_with_conflict() -> HostProcess {
+  app = open("shop.json")
+  write_file("shop.json", their_shop())
+  press(app, "juaudit\r", "Not saved")
+  app
+}
+
+test "a change that can't be saved is rescued at a hangup" with scenarios {
+  with_shop(() => {
+    app = open_with_conflict()
+    app.signal(:hup)
+    expect app.wait_for_exit(10s) == 129 and read_file("shop.json") == their_shop()
+    expect read_file("shop.rescue.json") == saved.encode(shop_with_queue("audit"))
+    press(open("shop.rescue.json"), "j", "audit gets")
   })
 }
