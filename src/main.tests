@@ -288,6 +288,13 @@ const unfinished_steps: List<Text> = ["", "?", "\r", "m", "a"]
 
 type Leaving = typed(Text) | signal(unix.SignalKind)
 
+fn leave(app: HostProcess, way: Leaving) {
+  match way {
+    :typed(key) => app.type_text(key)
+    :signal(kind) => app.signal(kind)
+  }
+}
+
 const ways_to_leave: List<Leaving> = [
   :typed("\x1bq"),
   :typed("\x03"),
@@ -311,11 +318,7 @@ test "however and whenever I leave, the file is what it would be had I waited" (
     app = open("shop.json")
     app.type_text(keys)
     wait(Duration.from_ms(1 + rng.below(300)))
-    match way {
-      :typed(key) => app.type_text(key)
-      :signal(kind) => app.signal(kind)
-    }
-
+    leave(app, way)
     wait(1s)
     expect saved_diagram("shop.json") == saved_diagram("patient.json")
   })
@@ -344,5 +347,47 @@ test "a change that can't be saved is rescued at a hangup" with scenarios {
     expect app.wait_for_exit(10s) == 129 and read_file("shop.json") == their_shop()
     expect read_file("shop.rescue.json") == saved.encode(shop_with_queue("audit"))
     press(open("shop.rescue.json"), "j", "audit gets")
+  })
+}
+
+// Each has the exit status that it gives when the last save fails.
+const ways_to_end: List<(Leaving, Int)> = [
+  (:typed("q"), 2),
+  (:typed("\x03"), 2),
+  (:signal(:hup), 129),
+  (:signal(:int), 130),
+  (:signal(:quit), 131),
+  (:signal(:usr1), 138),
+  (:signal(:term), 143),
+  (:signal(:xcpu), 152),
+]
+
+type Obstacle = nothing | changed_elsewhere | denied
+
+test "however it ends, my diagram is in its file or the first free rescue file, and no other changes"
+    with scenarios {
+  set_time_limit(120s)
+  (way, exit_code) = each(ways_to_end)
+  obstacle = each(Obstacle.all)
+  names = ["shop.json", "shop.rescue.json", "shop.2.rescue.json", "shop.3.rescue.json"]
+  (taken, first_free) = each(("", 1), ("1", 2), ("2", 1), ("12", 3))
+  with_shop(() => {
+    app = open("shop.json")
+    for at, name in names {
+      if taken.contains("{at}") { write_file(name, "an earlier rescue") }
+    }
+
+    if obstacle is :changed_elsewhere { write_file("shop.json", their_shop()) }
+    var expected = names.map(name => read_file(name))
+    expected[if obstacle is :nothing { 0 } else { first_free }] =
+      saved.encode(shop_with_queue("audit"))
+
+    if obstacle is :denied { main_host().edit_disk(disk => disk.denied = ["shop.json"]) }
+    press(app, "juaudit\r", "audit gets")
+    leave(app, way)
+    ending = app.wait_for_exit(10s)
+    main_host().edit_disk(disk => disk.denied = [])
+    expect names.map(name => read_file(name)) == expected
+    if obstacle != :nothing or way is :signal(_) { expect ending == exit_code }
   })
 }
