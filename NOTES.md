@@ -14,6 +14,9 @@ None.
 6. An edit never leaves an arrow dangling, or pointing at a different box.
 7. My diagram isn't lost, and a file that can't be read, or that someone else has changed, isn't
    overwritten.
+8. If the editor gets the chance to finish, and either file can be written, my latest diagram is in
+   its own file or in a rescue file.
+9. A rescue never replaces an existing file.
 
 ## Other rules
 - Topics and names are compared exactly, so case matters.
@@ -36,7 +39,7 @@ None.
 - A change is saved within a quarter of a second, on the way out, and before Ctrl-Z suspends the
   program. Just looking writes nothing.
 - If a save fails, the title bar says why, and it's tried again. If it still fails on the way out,
-  the diagram's JSON is printed. That's also what happens if another program has changed the file.
+  the diagram is rescued, even if the unsaved edits have all been undone.
 - A sample stays lit through an edit, unless that removes it or its publisher.
 - Undo goes back as far as the start of the session.
 

@@ -1,6 +1,9 @@
 // Runs the view on the terminal, and writes the files that it asks for.
 import screen_io { ScreenIo }
+import sockets { SignalQueue }
+import tasks
 import terminal
+import unix { SignalKind }
 import extra/term_ui as ui
 import ./app { App, Notice }
 import ./files { OpenFile, Paths }
@@ -10,6 +13,11 @@ import ./view
 // How long the program has to finish after a signal such as SIGTERM.
 const time_to_stop = 5s
 const save_interval = 250ms
+
+// Every signal that would end the program, and that it can catch.
+const ending_signals: List<SignalKind> = SignalKind.all.filter(kind => {
+  kind.can_be_received and kind is not :winch | :chld | :cont | :tstp
+})
 
 // Without Alt, a key that's typed just after Esc isn't lost.
 const screen_options = ui.Options { uses_mouse: false, uses_alt: false }
@@ -50,27 +58,61 @@ fn write_files(paths: Paths, edit state: State) {
   }
 }
 
-pub fn run(paths: Paths) -> ui.Ending {
-  (file, diagram) = files.open(paths.diagram)
-  var state = State { app: App.new(paths.diagram.display(), diagram), file }
+// Runs the view until it ends or a signal arrives.
+fn show(paths: Paths, edit state: State, signals: SignalQueue) -> ui.Ending {
   (ending, received) = terminal.full_screen(time_to_stop, screen => with ScreenIo = screen.io() {
-    ui.run(edit state, screen_options, (edit draft, edit provider) => with ui.View = edit provider {
-      view.show(edit draft.app)
-      write_files(paths, edit draft)
-    })
+    tasks.cancel_when(
+      () => ui.run(edit state, screen_options, (edit draft, edit provider) => {
+        with ui.View = edit provider {
+          view.show(edit draft.app)
+          write_files(paths, edit draft)
+        }
+      }),
+      () => exit_by(signals.next()),
+    )
   }) catch e {
     fail Failure { message: "can't use the terminal: {e}" }
   }
 
-  // If a signal stopped the program, it exits by that signal once main has returned.
-  if received is some(signal) { Signals.exit_with_signal(signal) }
-
-  if state.app.is_unsaved {
-    save(paths, edit state) catch e {
-      Console.print(saved.encode(state.app.sheet.diagram))
-      fail Failure { message: "can't save the diagram, so it's printed above: {e}" }
-    }
-  }
-
+  exit_by(received)
   ending
+}
+
+// If a signal stopped the program, it exits by that signal once main has returned.
+fn exit_by(received: SignalKind?) {
+  if received is some(signal) { Signals.exit_with_signal(signal) }
+}
+
+// Fails unless the diagram's own file is up to date, and says where the diagram went instead.
+fn save_or_rescue(paths: Paths, edit state: State) {
+  if not state.app.is_unsaved { return }
+
+  save(paths, edit state) catch unsaved {
+    diagram = state.app.sheet.diagram
+    path = files.rescue(paths.name, diagram) catch unrescued {
+      Console.print(saved.encode(diagram))
+      fail Failure {
+        message: "can't save the diagram ({unsaved}) or rescue it ({unrescued}), "
+          + "so it's printed above",
+      }
+    }
+
+    fail Failure { message: "can't save the diagram ({unsaved}), so it's in {path.display()}" }
+  }
+}
+
+pub fn run(paths: Paths) -> ui.Ending {
+  (file, diagram) = files.open(paths.diagram)
+  var state = State { app: App.new(paths.diagram.display(), diagram), file }
+
+  // The signals are caught to the very end, so that a second one can't cut a rescue short.
+  sockets.receive_signals(ending_signals, signals => {
+    ending = show(paths, edit state, signals) catch e {
+      save_or_rescue(paths, edit state)
+      fail e
+    }
+
+    save_or_rescue(paths, edit state)
+    ending
+  })
 }

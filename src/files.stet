@@ -1,10 +1,12 @@
-// The two files that the program uses: the diagram, and the document that's exported from it.
+// The files that the program uses: the diagram, the document that's exported from it, and a rescue
+// file for a diagram that can't be saved.
 import io
 import ./diagram { Diagram }
 import ./report
 import ./saved
 
-pub data Paths { diagram: Path, document: Path }
+// `name` is the NAME of NAME.json, which a rescue file is named after.
+pub data Paths { diagram: Path, document: Path, name: Text }
 
 pub type Failure = unreadable(reason: Text) | same_file | changed_elsewhere
 
@@ -56,6 +58,25 @@ pub fn OpenFile.save(edit self, path: Path, diagram: Diagram) {
   })
 
   @own_contents = Frozen.of([contents])
+}
+
+// Writes the diagram to the first free rescue file in the working folder, and returns its path.
+pub fn rescue(name: Str, diagram: Diagram) -> Path {
+  // **A rescue replaces nothing.** It only saves under a name that's free.
+  claim never uses files except [io.save_new]
+
+  contents = saved.encode(diagram)
+  var path: Path = "./{name}.rescue.json", number = 1
+  loop {
+    // A name is busy while another editor is taking it.
+    io.save_new(path, contents, wait: 0s) catch io.Error { reason: :exists | :busy, .. } {
+      number += 1
+      path = "./{name}.{number}.rescue.json"
+      continue
+    }
+
+    return path
+  }
 }
 
 // A new diagram has no file yet, and only `is_within` can compare paths that lead to nothing. But

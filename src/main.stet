@@ -55,6 +55,7 @@ fn main() -> u8 {
   chosen = Paths {
     diagram: options.diagram.path(),
     document: if options.out is some(file) { file.path() } else { "./{name}.routing.txt" },
+    name,
   }
 
   run(options, chosen) catch e { complain("{e}") }

@@ -1,4 +1,5 @@
 // These tests run the real main on a simulated machine. Time is simulated, so waiting takes none.
+import io
 import random
 import tasks
 import unix
@@ -178,7 +179,7 @@ test "a change is saved at a hangup, and soon enough for a kill a second later" 
   })
 }
 
-test "of two editors that change one file at once, one saves, and the other prints its diagram"
+test "of two editors that change one file at once, one saves, and the other rescues its diagram"
     with scenarios {
   with_shop(() => {
     apps = [open("shop.json"), open("shop.json")]
@@ -192,7 +193,7 @@ test "of two editors that change one file at once, one saves, and the other prin
     expect exit_codes[winner] == 0 and exit_codes[loser] == 2
     expect saved_diagram("shop.json").nodes[6].name == "from {winner}"
     expect apps[loser].terminal_output().contains("Not saved: another program has changed the file")
-    expect apps[loser].terminal_output().contains("\"name\": \"from {loser}\"")
+    expect saved_diagram("shop.rescue.json") == shop_with_queue("from {loser}")
   })
 }
 
@@ -207,6 +208,7 @@ test "a full disk is reported, and the save is made once there's room" with scen
     main_host().edit_disk(disk => disk.free_bytes = 1 << 30)
     expect becomes_true(10s, () => not screen(app).contains("Not saved"))
     expect saved_diagram("shop.json").nodes.size == 7
+    expect quit(app) == 0 and read_file("shop.rescue.json") is none
   })
 }
 
@@ -389,5 +391,112 @@ test "however it ends, my diagram is in its file or the first free rescue file, 
     main_host().edit_disk(disk => disk.denied = [])
     expect names.map(name => read_file(name)) == expected
     if obstacle != :nothing or way is :signal(_) { expect ending == exit_code }
+  })
+}
+
+// Returns what the program printed once it had left the full screen.
+fn last_words(app: HostProcess) -> Text {
+  (_, some(rest)) = app.terminal_output().cut_text("\x1b[?1049l") else panic("it hasn't left")
+  rest.replace("\r\n", "\n").trim()
+}
+
+test "a rescue says why the save failed and names its file, and prints no JSON" with scenarios {
+  with_shop(() => {
+    write_file("shop.rescue.json", "an earlier rescue")
+    app = open_with_conflict()
+    expect quit(app) == 2 and read_file("shop.rescue.json") == "an earlier rescue"
+    expect saved_diagram("shop.2.rescue.json") == shop_with_queue("audit")
+    expect last_words(app)
+      == "routemap: can't save the diagram (another program has changed the file), "
+        + "so it's in ./shop.2.rescue.json"
+  })
+}
+
+test "a diagram in another folder is rescued to the working folder" with scenarios {
+  scenarios.run(main, autostart: false, files: [("docs/shop.json", saved.encode(shop()))], () => {
+    app = open("docs/shop.json")
+    write_file("docs/shop.json", their_shop())
+    press(app, "juaudit\r", "Not saved")
+    expect quit(app) == 2 and saved_diagram("shop.rescue.json") == shop_with_queue("audit")
+  })
+}
+
+test "with nothing unsaved there's no rescue, though the file has changed" with scenarios {
+  with_shop(() => {
+    app = open("shop.json")
+    write_file("shop.json", their_shop())
+    press(app, " ", "▸ shop")
+    expect quit(app) == 0 and read_file("shop.rescue.json") is none
+  })
+}
+
+test "if neither file can be written, the JSON is printed and nothing is left" with scenarios {
+  room = each(0, 100)
+  with_shop(() => {
+    app = open("shop.json")
+    before = main_host().edit_disk(disk => copy disk.files)
+    main_host().edit_disk(disk => disk.free_bytes = room)
+    press(app, "juaudit\r", "Not saved")
+    expect quit(app) == 2
+    expect last_words(app).starts_with(saved.encode(shop_with_queue("audit")))
+    expect main_host().edit_disk(disk => copy disk.files) == before
+  })
+}
+
+test "editors that are rescued at once each get a file of their own" with scenarios {
+  with_shop(() => {
+    apps = [open("shop.json"), open("shop.json")]
+    write_file("shop.json", their_shop())
+    for at, app in apps { press(app, "jufrom {at}\r", "Not saved") }
+
+    scenarios.set_disk_fault(:slow(100ms))
+    for app in apps { app.signal(:hup) }
+    for app in apps { expect app.wait_for_exit(10s) == 129 }
+    rescued = [saved_diagram("shop.rescue.json"), saved_diagram("shop.2.rescue.json")]
+    for at in 0..2 { expect rescued.has(shop_with_queue("from {at}")) }
+  })
+}
+
+test "a hangup leaves time for a rescue, though another program's save is stuck" with scenarios {
+  delay = each(0ms, 1s)
+  with_shop(() => {
+    app = open("shop.json")
+    main_host()
+      .run_function(
+        () => io.save_with("shop.json", add => {
+          add(their_shop())
+          press(app, "juaudit\r", "audit gets")
+          wait(delay)
+          app.signal(:hup)
+          expect app.wait_for_exit(10s) == 129
+        }) catch e {
+          panic("{e}")
+        }
+      )
+
+    expect saved_diagram("shop.rescue.json") == shop_with_queue("audit")
+  })
+}
+
+test "whatever fails, a rescue file is whole or absent, and one that's named is there"
+    with scenarios {
+  with_shop(() => {
+    write_file("shop.rescue.json", "an earlier rescue")
+    app = open_with_conflict()
+    _ = simulate(() => quit(app))
+    expect read_file("shop.json") == their_shop()
+    expect read_file("shop.rescue.json") == "an earlier rescue"
+    if read_file("shop.2.rescue.json") is not none or app.terminal_output().contains("it's in") {
+      expect saved_diagram("shop.2.rescue.json") == shop_with_queue("audit")
+    }
+  })
+}
+
+test "a signal that doesn't end other programs doesn't end the editor" with scenarios {
+  with_shop(() => {
+    app = open("shop.json")
+    for kind in [unix.SignalKind.winch, :cont, :chld] { app.signal(kind) }
+    wait(1s)
+    expect quit(app) == 0
   })
 }
