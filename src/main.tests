@@ -500,3 +500,17 @@ test "a signal that doesn't end other programs doesn't end the editor" with scen
     expect quit(app) == 0
   })
 }
+
+test "Alt-x deletes no box, and Alt-b doesn't turn my text into commands" with scenarios {
+  with_shop(() => {
+    app = open("shop.json")
+    press(app, "\x1bxt invoice.due", "Sample topics:")
+    app.type_text("\x1bbexport.")
+    wait(1s)
+    for text in ["Sample topics:", "invoice.due", "export."] { expect screen(app).contains(text) }
+    expect read_file("shop.routing.txt") is none
+
+    press(app, "\x1b", "shop sends")
+    expect quit(app) == 0 and saved_diagram("shop.json") == shop()
+  })
+}
