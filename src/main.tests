@@ -514,3 +514,44 @@ test "Alt-x deletes no box, and Alt-b doesn't turn my text into commands" with s
     expect quit(app) == 0 and saved_diagram("shop.json") == shop()
   })
 }
+
+// Returns what terminals send for Alt with each key.
+fn alt_keys() -> List<Text> {
+  var keys = List.filled_by(128, code => "\x1b{Char(u8(code))}") + ["\x1bé", "\x1b注"]
+  for last in "ABCDFH".chars {
+    keys += ["\x1b[1;3{last}", "\x1b\x1b[{last}", "\x1b\x1bO{last}"]
+  }
+
+  for number in 1..=6 { keys += ["\x1b[{number};3~", "\x1b\x1b[{number}~"] }
+  keys
+}
+
+test "whatever I'm doing, Alt with any key changes nothing" with scenarios {
+  set_time_limit(120s)
+  doing = each("", "j", " ", "z", "t", "tx\x02\x02", "ju", "m", "al", "\t", "v", "?")
+  with_shop(() => {
+    app = open("shop.json")
+    app.type_text(doing)
+    wait(5s)
+    before = app.terminal_output()
+    for key in alt_keys() {
+      app.type_text(key)
+      wait(100ms)
+      expect (key, app.terminal_output()[before.size..]) == (key, "")
+    }
+
+    expect saved_diagram("shop.json") == shop() and read_file("shop.routing.txt") is none
+  })
+}
+
+test "Esc and a key are Alt if they're within 50 ms, and otherwise two keys" with scenarios {
+  (gap, boxes) = each((45ms, 6), (55ms, 5))
+  with_shop(() => {
+    app = open("shop.json")
+    app.type_text("t\x1b")
+    wait(gap)
+    app.type_text("x")
+    wait(1s)
+    expect saved_diagram("shop.json").nodes.size == boxes
+  })
+}
