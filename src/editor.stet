@@ -5,6 +5,7 @@ import tasks
 import terminal
 import unix { SignalKind }
 import extra/term_ui as ui
+import ./alt_escape { WithoutAltEscape }
 import ./app { App, Notice }
 import ./files { OpenFile, Paths }
 import ./saved
@@ -19,8 +20,7 @@ const ending_signals: List<SignalKind> = SignalKind.all.filter(kind => {
   kind.can_be_received and kind is not :winch | :chld | :cont | :tstp
 })
 
-// Without Alt, a key that's typed just after Esc isn't lost.
-const screen_options = ui.Options { uses_mouse: false, uses_alt: false }
+const screen_options = ui.Options { uses_mouse: false }
 
 data State { app: App, file: OpenFile }
 
@@ -58,18 +58,19 @@ fn write_files(paths: Paths, edit state: State) {
   }
 }
 
+fn run_view(paths: Paths, edit state: State) -> ui.Ending {
+  with ScreenIo = WithoutAltEscape {} {
+    ui.run(edit state, screen_options, (edit draft, edit provider) => with ui.View = edit provider {
+      view.show(edit draft.app)
+      write_files(paths, edit draft)
+    })
+  }
+}
+
 // Runs the view until it ends or a signal arrives.
 fn show(paths: Paths, edit state: State, signals: SignalQueue) -> ui.Ending {
   (ending, received) = terminal.full_screen(time_to_stop, screen => with ScreenIo = screen.io() {
-    tasks.cancel_when(
-      () => ui.run(edit state, screen_options, (edit draft, edit provider) => {
-        with ui.View = edit provider {
-          view.show(edit draft.app)
-          write_files(paths, edit draft)
-        }
-      }),
-      () => exit_by(signals.next()),
-    )
+    tasks.cancel_when(() => run_view(paths, edit state), () => exit_by(signals.next()))
   }) catch e {
     fail Failure { message: "can't use the terminal: {e}" }
   }

@@ -108,7 +108,9 @@ fn page_keys(edit app: App, page: Page) {
 }
 
 pub fn handle(edit app: App) {
-  ui.intercept_keys(_ => {
+  ui.intercept_keys(event => {
+    // Alt does nothing, even in the text input, whose keys for words would stop inside a topic.
+    if event is :key(_, mods) and mods.has_alt { return true }
     app.notice = none
     false
   })

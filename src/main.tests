@@ -292,7 +292,10 @@ type Leaving = typed(Text) | signal(unix.SignalKind)
 
 fn leave(app: HostProcess, way: Leaving) {
   match way {
-    :typed(key) => app.type_text(key)
+    :typed(keys) => for key in keys.chars {
+      app.type_text("{key}")
+      if key == '\x1b' { wait(60ms) }  // Otherwise it would be Alt with the next key.
+    }
     :signal(kind) => app.signal(kind)
   }
 }

@@ -17,7 +17,8 @@ fn Editor.frame(edit self) -> tui.Frame {
   @session.render((edit provider) => with ui.View = edit provider { show(edit @app) })
 }
 
-// Returns the screen after these keys.
+// Returns the screen after these keys. An Esc among them is a key of its own, and main.tests has
+// Alt.
 fn Editor.press(edit self, keys: Str) -> Text {
   @session.send_keys(keys, uses_alt: false)
   @frame().text()
