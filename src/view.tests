@@ -75,6 +75,18 @@ test "the list says where each sample goes" {
   expect screen.contains("shop: login           ✗ dropped at shop")
 }
 
+test "a long topic is shortened, so that its outcome and its neighbor's show" {
+  topic = "order.europe.warehouse.rotterdam.shipment.customs.declaration.rejected"
+  var editor =
+    Editor(sketch(["publisher checkout 0 0 login {topic}", "queue q 1 0", "checkout > q login"]))
+  rows = editor.press("")
+    .lines()
+    .filter_map(line => line.strip_prefix("  checkout: ").map(row => Text(row)))
+  expect rows[0].starts_with("login ") and rows[0].ends_with(" ► q")
+  expect rows[1].starts_with("order.europe.") and rows[1].ends_with("…   ✗ dropped at checkout")
+  expect editor.press("vl").contains(topic) and report.document(editor.diagram()).contains(topic)
+}
+
 test "in the list, one copy in a queue named \"q (2 copies)\" doesn't read as two in q" {
   var diagram = sketch(["publisher p 0 0 a", "queue q 1 0", "p > q a"])
   diagram.rename(1, "q (2 copies)")
