@@ -1,5 +1,6 @@
 // A Session runs the view with no terminal.
 import random
+import unicode
 import ./diagram { Diagram, Node, Place }
 import ./report
 import ./saved
@@ -85,6 +86,46 @@ test "a long topic is shortened, so that its outcome and its neighbor's show" {
   expect rows[0].starts_with("login ") and rows[0].ends_with(" ► q")
   expect rows[1].starts_with("order.europe.") and rows[1].ends_with("…   ✗ dropped at checkout")
   expect editor.press("vl").contains(topic) and report.document(editor.diagram()).contains(topic)
+}
+
+// Returns the list's rows for the publisher p, each split where its outcomes start.
+fn listed_rows(diagram: Diagram, columns: Int) -> List<(Text, Text)> {
+  var editor = Editor(diagram, (columns, 24))
+  editor.press("").lines().filter(line => line.starts_with("  p:")).map(line => {
+    (sample, outcomes) = unicode.split_prefix_where(line, char => char is not '►' | '✗')
+    (Text(sample), Text(outcomes))
+  })
+}
+
+fn is_shortened(shown: Str, whole: Str) -> Bool {
+  shown.trim_end().strip_suffix("…") is some(start) and whole.starts_with(start.trim_end())
+}
+
+test "at any width, outcomes are whole or have half the row, and what fits isn't cut" (seed: u64) {
+  var rng = random.new(seed), topics = "", lines = List<Text>()
+  letter = if rng.below(2) == 0 { "x" } else { "注" }
+  for at in 0..=rng.below(5) {
+    (topic, queue) = ("t{at}{letter.repeat(rng.below(70))}", "q{at}{letter.repeat(rng.below(40))}")
+    topics += " {topic}"
+    lines.push("queue {queue} 1 {at}")
+    for _ in 0..rng.below(3) { lines.push("p > {queue} {topic}") }
+  }
+
+  lines.insert(0, "publisher p 0 0{topics}")
+  diagram = sketch(lines.map(line => line[..]))
+  columns = 20 + rng.below(180)
+  (rows, whole_rows) = (listed_rows(diagram, columns), listed_rows(diagram, 300))
+  expect rows.size == diagram.nodes[0].samples.size
+  if whole_rows.all(row => unicode.display_width(row.0 + row.1) <= columns) {
+    expect rows == whole_rows
+  }
+
+  for at, (sample, outcomes) in rows {
+    (whole_sample, whole_outcomes) = whole_rows[at]
+    has_half = 2 * unicode.display_width(sample) <= columns
+    expect outcomes == whole_outcomes or (has_half and is_shortened(outcomes, whole_outcomes))
+    expect sample.trim() == whole_sample.trim() or is_shortened(sample, whole_sample)
+  }
 }
 
 test "in the list, one copy in a queue named \"q (2 copies)\" doesn't read as two in q" {
