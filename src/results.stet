@@ -16,10 +16,12 @@ pub fn sample_list(app: App) {
   lit = app.lit?.sample
   first = max(min((lit else 0) - list_height / 2, count - list_height), 0)
   end = min(first + list_height, count)
-  names = sheet.traces.map(
-    trace => "{sheet.diagram.nodes[trace.sample.publisher].name}: {trace.sample.topic}"
-  )
-  width = names[first..end].map(name => unicode.display_width(name)).max() else 0
+  shown = sheet.traces[first..end]
+  names =
+    shown.map(trace => "{sheet.diagram.nodes[trace.sample.publisher].name}: {trace.sample.topic}")
+  outcomes = shown.map(trace => report.fates(sheet.diagram, trace).map(fate => {
+    Run { text: "  {fate_text(fate)}", style: outcome_style(fate.outcome) }
+  }))
 
   ui.row(() => {
     ui.label("── {report.summary(sheet.traces)} ", style: Style { dim: true })
@@ -28,19 +30,29 @@ pub fn sample_list(app: App) {
     }))
   })
 
-  for at in first..end {
-    var runs: List<Run> = [
-      Run {
-        text: "{if lit == at { "▸" } else { " " }} {unicode.pad_end(names[at], width)} ",
-        style: Style { reverse: lit == at },
-      },
-    ]
-    for fate in report.fates(sheet.diagram, sheet.traces[at]) {
-      runs.push(Run { text: "  {fate_text(fate)}", style: outcome_style(fate.outcome) })
-    }
+  ui.with_size(height: :fixed(shown.size), (columns, _) => {
+    width = name_width(names, outcomes, columns)
+    for row, name in names {
+      is_lit = lit == first + row
+      sample = Run {
+        text: "{if is_lit { "▸" } else { " " }} {unicode.fit(name, width)} ",
+        style: Style { reverse: is_lit },
+      }
 
-    ui.styled_text(runs, wraps: false)
-  }
+      ui.styled_text([sample] + outcomes[row], wraps: false)
+    }
+  })
+}
+
+// Returns the width for "publisher: topic". It gives way to the outcomes until they have half the
+// row.
+fn name_width(names: [Text], outcomes: [List<Run>], columns: Size) -> Int {
+  // A name has a marker and two spaces round it, and each outcome begins with a gap.
+  (margins, gap) = (3, 2)
+  widest_name = names.map(name => unicode.display_width(name)).max() else 0
+  needed = outcomes.map(runs => runs.sum(run => unicode.display_width(run.text))).max() else 0
+  room = columns - margins - min(needed, gap + columns.ceil_div(2))
+  min(widest_name, max(room, 0))
 }
 
 fn fate_text(fate: Fate) -> Text {
