@@ -32,6 +32,8 @@ pub type Diagram { pub readonly nodes: List<Node> = [], pub readonly arrows: Lis
     }
   }
   claim every node in @nodes { node.kind == :publisher or node.samples.is_empty() }
+  // No publisher has the same sample twice.
+  claim every node in @nodes { node.samples.all_distinct(topic => topic) }
 
 pub table Refusal | message: Str {
   blank_name      | "a box needs a name"
@@ -128,16 +130,17 @@ pub fn Diagram.move(edit self, node: Size, place: Place) {
   @nodes[node].place = place
 }
 
-pub fn Diagram.set_samples(edit self, node: Size, take samples: List<Topic>) {
+// A topic that's listed twice is one sample, at its first position.
+pub fn Diagram.set_samples(edit self, node: Size, samples: [Topic]) {
   require node < @nodes.size
 
-  spec changed = Node { ..(old @nodes)[node], samples: old samples }
+  spec changed = Node { ..(old @nodes)[node], samples: Set.of(samples).keys() }
   claim @arrows == old @arrows
   claim @nodes == if succeeds { (old @nodes).with_item_at(node, changed) } else { old @nodes }
   claim succeeds == ((old @nodes)[node].kind == :publisher)
 
   if @nodes[node].kind != :publisher { fail Refusal.not_a_publisher }
-  @nodes[node].samples = samples
+  @nodes[node].samples = Set.of(samples).keys()
 }
 
 fn touches(arrow: Arrow, node: Size) -> Bool { arrow.from == node or arrow.to == node }

@@ -53,12 +53,7 @@ fn same_sample(before: Sheet, was_at: Size, after: Sheet) -> Size? {
   wanted = before.traces[was_at].sample
   box = before.diagram.nodes[wanted.publisher]
   publisher = try (after.diagram.node_named(box.name) else after.diagram.node_at(box.place))
-
-  // A publisher can list a topic twice.
-  List<Size>
-    .filled_by(after.traces.size, at => at)
-    .filter(at => after.traces[at].sample == Sample { ..wanted, publisher })
-    .min_by(at => (at - was_at).abs())
+  after.traces.find_where(trace => trace.sample == Sample { ..wanted, publisher })
 }
 
 pub fn App.undo(edit self) {

@@ -156,6 +156,36 @@ test "just looking writes nothing" with scenarios {
   })
 }
 
+test "a topic that a file lists twice has one row, and looking leaves the file alone"
+    with scenarios {
+  with_shop(() => {
+    by_hand = saved.encode(sketch(["publisher p 0 0 t u again", "queue q 1 0", "p > q *"]))
+      .replace("again", "t")
+    write_file("twice.json", by_hand)
+    app = open("twice.json")
+    press(app, "t\re", "Exported to")
+    expect quit(app) == 0 and read_file("twice.json") == by_hand
+
+    document = read_file("twice.routing.txt") else panic("it's missing")
+    expect document.ends_with("""
+      Publisher  Topic  Outcome    Copies  Where
+      ─────────  ─────  ───────    ──────  ─────
+      p          t      delivered  1       q
+      p          u      delivered  1       q
+
+      2 samples: 2 delivered, 0 duplicated, 0 dropped, 0 in a loop
+
+      What each queue gets
+
+      Queue  Topic  Publisher  Copies
+      ─────  ─────  ─────────  ──────
+      q      t      p          1
+      q      u      p          1
+
+      """)
+  })
+}
+
 test "a file that isn't a diagram is left alone" with scenarios {
   with_shop(() => {
     write_file("list.txt", "milk")

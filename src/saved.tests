@@ -6,6 +6,17 @@ test "a diagram reads back as it was saved" (seed: u64) {
   }
 }
 
+test "a file's topics are each kept once, in the order that they first appear" (picks: List<u8>) {
+  samples = picks.map(pick => "t{pick % 5}")
+  var expected = List<Text>()
+  for sample in samples { expected.push_unique(sample) }
+
+  boxes =
+    List.filled_by(2, row => SavedBox { name: "p{row}", kind: :publisher, column: 0, row, samples })
+  diagram = decode(json.encode(SavedDiagram { boxes, arrows: [] }))
+  expect diagram.nodes.map(node => node.samples.map(topic => "{topic}")) == [expected, expected]
+}
+
 // Returns why the shop can't be read once its file has this change.
 fn problem_after(before: Str, after: Str) -> Text {
   _ = decode(encode(shop()).replace(before, after)) catch Unreadable(e) { return e.reason }

@@ -267,10 +267,18 @@ test "the light stays on when a sample is added above it" {
   expect editor.press("t new\r").contains("▸ us: due")
 }
 
-test "of two samples that are alike, the one that's lit stays lit" {
-  var editor = Editor(sketch(["publisher p 0 0 a a b"]))
-  _ = editor.send("  ")
-  expect editor.press("luq\r ").contains("▸ p: b")
+test "a lit topic that's typed again is still one sample, and stays lit" {
+  var editor = Editor(sketch(["publisher p 0 0 t u"]))
+  _ = editor.send(" ")
+  screen = editor.press("t{erase_line}u t t\r")
+  expect screen.contains("2 samples") and screen.contains("▸ p: t")
+  expect editor.press("luq\r ").contains("▸ p: u")
+}
+
+test "a topic that's typed twice is one sample, at its first position" {
+  var editor = Editor(Diagram.new())
+  _ = editor.press("pp\rt u t\r")
+  expect editor.diagram().nodes[0].samples == topics.parse_list("t u")
 }
 
 test "an arrow is drawn from one box to another, and one with no label is a fallback" {
