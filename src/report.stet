@@ -49,6 +49,19 @@ fn loop_text(diagram: Diagram, found: Loop) -> Text {
   loop_boxes(diagram, found).map(node => name_in_line(diagram.nodes[node].name)).join(" → ")
 }
 
+// Parallel arrows close loops that read the same. Only the first of those is kept.
+fn loop_texts(diagram: Diagram, loops: [Loop]) -> List<Text> {
+  // **Each loop, once.** None is left out or made up, and no two read the same.
+  claim every found in loops { result.has(loop_text(diagram, found)) }
+  claim every text in result {
+    any found in loops { text == loop_text(diagram, found) }
+  }
+
+  claim result.all_distinct(text => text)
+
+  Set.of(loops.map(found => loop_text(diagram, found))).keys()
+}
+
 // These two texts are the box's name, and the number of copies that get there.
 spec fn names_box(name: Str, count: Str, diagram: Diagram, trace: Trace, node: Size) -> Bool {
   diagram.nodes.get(node) is some(box)
@@ -60,9 +73,10 @@ spec fn names_box(name: Str, count: Str, diagram: Diagram, trace: Trace, node: S
 pub fn fates(diagram: Diagram, trace: Trace) -> List<Fate> {
   spec first_drop = trace.deliveries.size
   spec first_loop = first_drop + trace.drops.size
+  spec listed_loops = loop_texts(diagram, trace.walk.loops)
 
   // **Each fate, and no other.** The deliveries are listed, then the drops, and then the loops.
-  claim result.size == first_loop + trace.walk.loops.size
+  claim result.size == first_loop + listed_loops.size
   claim every at, queue in trace.deliveries {
     fate = result[at]
     names_box(fate.place, fate.copies, diagram, trace, queue)
@@ -74,9 +88,9 @@ pub fn fates(diagram: Diagram, trace: Trace) -> List<Fate> {
     names_box(fate.place, fate.copies, diagram, trace, node) and fate.outcome == :dropped
   }
 
-  claim every at, found in trace.walk.loops {
+  claim every at, text in listed_loops {
     fate = result[first_loop + at]
-    fate.outcome == :looped and fate.place == loop_text(diagram, found) and fate.copies == "endless"
+    fate.outcome == :looped and fate.place == text and fate.copies == "endless"
   }
 
   // A reader who's told "delivered" can rely on a queue of that name getting just one copy.
@@ -94,9 +108,8 @@ pub fn fates(diagram: Diagram, trace: Trace) -> List<Fate> {
     Fate { outcome: :dropped, place: diagram.nodes[node].name, copies: "{trace.copies[node]}" }
   })
 
-  loops = trace.walk.loops.map(found => {
-    Fate { outcome: :looped, place: loop_text(diagram, found), copies: "endless" }
-  })
+  loops = loop_texts(diagram, trace.walk.loops)
+    .map(text => { Fate { outcome: :looped, place: text, copies: "endless" } })
 
   deliveries + drops + loops
 }

@@ -47,6 +47,21 @@ test "a queue that a loop feeds gets endless copies, and one that gets nothing i
   expect lines.last() == "idle   (no sample)"
 }
 
+test "a sample's loops that read the same are one row, where the first one was" {
+  diagram = sketch([
+    "publisher p 0 0 t u",
+    "router a 1 0",
+    "router b 2 0",
+    "p > a *",
+    "a > b *",
+    "b > b t",
+    "b > a *",
+    "b > b *",
+  ])
+  expect read_table(document(diagram), "Expected deliveries").map(row => "{row[1]}: {row[4]}")
+    == ["t: b → b", "t: a → b → a", "u: a → b → a", "u: b → b"]
+}
+
 test "in a loop, a name that could be taken for several boxes is quoted" {
   for (name, shown) in [
     ("a → b", `orders → "a → b" → orders`),
@@ -183,6 +198,14 @@ test "what the document says each queue gets is what the model brings it" (
   }
 
   expect read_table(document(diagram), "What each queue gets") == expected
+}
+
+test "neither table has the same row twice" (seed: u64, is_awkward: Bool) {
+  text = document(any_tangle(seed, is_awkward))
+  for title in ["Expected deliveries", "What each queue gets"] {
+    rows = read_table(text, title)
+    expect Set.of(rows).size == rows.size
+  }
 }
 
 // A step from one box to another, by their names.

@@ -191,6 +191,22 @@ test "Space sends each sample in turn and lights its path, and Esc puts the ligh
   expect not editor.press("\x1b").contains("▸")
 }
 
+test "a loop that two arrows close is listed once, and both arrows light up" {
+  var editor = Editor(sketch([
+    "publisher p 0 0 t",
+    "router a 1 0",
+    "router b 2 0",
+    "p > a t",
+    "a > b t",
+    "b > a t",
+    "b > a *",
+  ]))
+  screen = editor.send(" ")
+  expect screen.contains("▸ p: t   ↻ loop a → b → a\n")
+  expect screen.count("┝━ t ━") == 3 and screen.count("┝━ * ━") == 1
+  expect editor.press("v").contains("─────\np          t      in a loop  endless  a → b → a\n\n")
+}
+
 test "the list scrolls to the sample that's lit" {
   var editor = Editor(sketch(["publisher p 0 0 a b c d e f g h"]))
   expect not editor.press("").contains("p: h") and editor.press("[").contains("▸ p: h")
