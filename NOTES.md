@@ -32,9 +32,8 @@ None.
   duplicated counts as delivered too.
 - In a loop's row, and in the screen's list of samples, a name is put in quotes if it has a `→` or
   two spaces in a row, starts with `"` or ends with ` copies)`. Its own quotes are doubled.
-- In the screen's list, outcomes get the room that they need, up to half of the row, and whatever
-  else is free. A long "publisher: topic" is shortened with "…" to give them that. The tables and the
-  export always give topics whole.
+- In the screen's list, a long "publisher: topic" is shortened with "…" just until the outcomes fit,
+  or have half of the row. The tables and the export always give topics whole.
 - The export closes up the sheet's empty columns and rows, and replaces the file that it's given,
   unless that's the diagram.
 - `e` exports nothing if another program has changed the diagram's file since it was opened or saved.

@@ -109,7 +109,7 @@ pub fn fates(diagram: Diagram, trace: Trace) -> List<Fate> {
   })
 
   loops = loop_texts(diagram, trace.walk.loops)
-    .map(text => { Fate { outcome: :looped, place: text, copies: "endless" } })
+    .map(text => Fate { outcome: :looped, place: text, copies: "endless" })
 
   deliveries + drops + loops
 }
