@@ -17,6 +17,12 @@ None.
 8. If the editor gets the chance to finish, and either file can be written, my latest diagram is in
    its own file or in a rescue file.
 9. A rescue never replaces an existing file.
+10. A promise is called kept just when its sample reaches exactly its queues, with its copies, and
+    meets no loop. `--check` never exits with 0 while one is broken.
+11. A promise changes only when I change it, rename one of its queues, remove its sample, or undo or
+    redo those.
+12. Promises never change where a sample goes. A diagram without any is saved and exported with no
+    mention of them.
 
 ## Other rules
 - Topics and names are compared exactly, so case matters.
@@ -44,6 +50,15 @@ None.
   the diagram is rescued, even if the unsaved edits have all been undone.
 - A sample stays lit through an edit, unless that removes it or its publisher.
 - Undo goes back as far as the start of the session.
+- The limit of 999 copies is for each queue. Copies that are dropped don't count.
+- `C` counts as skipped only the samples that have no promise and can't be given one. If `c` can't
+  promise a sample, any promise that it has stays.
+- Renaming a router or a publisher changes no promise, even one that has its name.
+- Promises are saved in the order of their samples, and their queues in code point order. A box that
+  isn't a publisher can't have `"promises"`, even an empty one.
+- With status 3, standard error has only the broken rows, even if the export is out of step too. A
+  loop's line ends `(a loop) promised 0, gets endless`.
+- The page of promises opens at the lit sample, or else the first. `n` looks on from the lit sample.
 
 The owner has settled these:
 - A topic that one publisher lists twice is one sample, at its first position, whether it's typed or
