@@ -11,7 +11,20 @@ pub type Coordinate = Int where 0 <= it < 1 << 32
 // A place on the sheet, which has room for one box.
 pub data Place { column: Coordinate, row: Coordinate }
 
-pub data Node { name: Text, kind: Kind, place: Place, samples: List<Topic> = [] }
+pub const max_promised = 999
+pub type Count = Int where 1 <= it <= max_promised
+
+// The copies of a sample that each queue should get. It holds names, since it outlasts a queue
+// that's deleted.
+pub type Promise = Map<Text, Count>
+
+pub data Node {
+  name: Text,
+  kind: Kind,
+  place: Place,
+  samples: List<Topic> = [],
+  promises: Map<Topic, Promise> = Map(),
+}
 
 pub type Label = pattern(Pattern) | fallback
 
@@ -34,6 +47,10 @@ pub type Diagram { pub readonly nodes: List<Node> = [], pub readonly arrows: Lis
   claim every node in @nodes { node.kind == :publisher or node.samples.is_empty() }
   // No publisher has the same sample twice.
   claim every node in @nodes { node.samples.all_distinct(topic => topic) }
+  // Each promise belongs to one of its box's samples.
+  claim every node in @nodes {
+    every topic, _ in node.promises { node.samples.has(topic) }
+  }
 
 pub table Refusal | message: Str {
   blank_name      | "a box needs a name"
@@ -43,6 +60,18 @@ pub table Refusal | message: Str {
   not_a_publisher | "only a publisher has sample topics"
   out_of_queue    | "an arrow can't leave a queue"
   into_publisher  | "an arrow can't end at a publisher"
+}
+
+pub type BadPromise = not_a_publisher | not_sent(Topic) | bad_name(Text)
+
+pub BadPromise is Shown {
+  fn text(self) -> Text {
+    match self {
+      :not_a_publisher => "only a publisher has promises"
+      :not_sent(topic) => "\"{topic}\" has a promise, but the box doesn't send it"
+      :bad_name(name) => "a promise has \"{name}\", which can't be a queue's name"
+    }
+  }
 }
 
 const fallback_text = "(fallback)"
@@ -130,17 +159,68 @@ pub fn Diagram.move(edit self, node: Size, place: Place) {
   @nodes[node].place = place
 }
 
-// A topic that's listed twice is one sample, at its first position.
+// A topic that's listed twice is one sample, at its first position. One that stays keeps its
+// promise.
 pub fn Diagram.set_samples(edit self, node: Size, samples: [Topic]) {
   require node < @nodes.size
 
-  spec changed = Node { ..(old @nodes)[node], samples: Set.of(samples).keys() }
+  spec before = (old @nodes)[node]
+  spec listed = Node { ..before, samples: Set.of(samples).keys() }
   claim @arrows == old @arrows
-  claim @nodes == if succeeds { (old @nodes).with_item_at(node, changed) } else { old @nodes }
-  claim succeeds == ((old @nodes)[node].kind == :publisher)
+  claim if fails { @nodes == old @nodes }
+  claim if succeeds {
+    same_but_for_promises((old @nodes).with_item_at(node, listed), @nodes, node)
+  }
+
+  claim succeeds == (before.kind == :publisher)
+  claim every topic: Topic {
+    @nodes[node].promises.get(topic)
+      == if samples.has(topic) { before.promises.get(topic) } else { none }
+  }
 
   if @nodes[node].kind != :publisher { fail Refusal.not_a_publisher }
-  @nodes[node].samples = Set.of(samples).keys()
+  sent = Set.of(samples)
+  @nodes[node].samples = sent.keys()
+  @nodes[node].promises.retain((topic, _) => sent.has(topic))
+}
+
+// The boxes are the same, except perhaps for this one's promises.
+spec fn same_but_for_promises(before: [Node], after: [Node], node: Size) -> Bool {
+  node < before.size
+    and after.size == before.size
+    and after == before.with_item_at(node, Node { ..before[node], promises: after[node].promises })
+}
+
+// Gives some of a publisher's samples these promises, in place of any that they have.
+pub fn Diagram.add_promises(edit self, node: Size, promises: Map<Topic, Promise>) {
+  require node < @nodes.size
+
+  spec before = (old @nodes)[node]
+  claim @arrows == old @arrows and same_but_for_promises(old @nodes, @nodes, node)
+  claim every topic: Topic {
+    @nodes[node].promises.get(topic)
+      == if succeeds and promises.has(topic) {
+        promises.get(topic)
+      } else {
+        before.promises.get(topic)
+      }
+  }
+
+  claim succeeds
+    == (before.kind == :publisher and every topic, promise in promises {
+      before.samples.has(topic) and every name, _ in promise { name_problem(name) is none }
+    })
+
+  if @nodes[node].kind != :publisher { fail BadPromise.not_a_publisher }
+  sent = Set.of(@nodes[node].samples)
+  for topic, promise in promises {
+    if not sent.has(topic) { fail BadPromise.not_sent(topic) }
+    for name, _ in promise {
+      if name_problem(name) is not none { fail BadPromise.bad_name(name) }
+    }
+  }
+
+  for topic, promise in promises { @nodes[node].promises[topic] = promise }
 }
 
 fn touches(arrow: Arrow, node: Size) -> Bool { arrow.from == node or arrow.to == node }

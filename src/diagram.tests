@@ -1,4 +1,4 @@
-import ./sketches { shop }
+import ./sketches { promise_of, promised_shop, shop }
 
 const free = Place { column: 7, row: 7 }
 
@@ -47,4 +47,14 @@ test "an arrow can be relabeled or removed" {
   diagram.remove_arrow(1)
   expect arrow_lines(diagram)[..2] == ["shop (fallback) orders", "orders order.*.paid billing"]
   expect diagram.exits(0) == [0] and diagram.exits(4) == [5, 6]
+}
+
+test "a topic that stays keeps its promise, and one that comes back has none" {
+  var diagram = promised_shop()
+  diagram.set_samples(0, topics.parse_list("login order.eu.paid"))
+  diagram.set_samples(0, topics.parse_list("order.eu order.eu.paid login"))
+  expect diagram.nodes[0].promises == Map.of_pairs([
+    (Topic.parse("login"), promise_of("")),
+    (Topic.parse("order.eu.paid"), promise_of("billing 1 europe 2")),
+  ])
 }

@@ -1,7 +1,9 @@
 // A diagram as JSON. A file may have been edited by hand, so it's read into plain records, and then
 // entered through the same edits as a user's.
 import json { Json }
-import ./diagram { Arrow, Coordinate, Diagram, Kind, Label, Place, Refusal }
+import ./diagram {
+  Arrow, BadPromise, Coordinate, Diagram, Kind, Label, Node, Place, Promise, Refusal,
+}
 import ./topics { Topic }
 
 data SavedBox {
@@ -10,6 +12,7 @@ data SavedBox {
   column: Coordinate,
   row: Coordinate,
   samples: List<Text>? = none,
+  promises: Map<Text, Promise>? = none,
 }
 
 data SavedArrow { from: Text, to: Text, label: Text }
@@ -18,6 +21,19 @@ SavedDiagram is Json { is_saved = true }
 
 pub data Unreadable { reason: Text }
 
+// Equal diagrams are saved alike, in whatever order their promises were made.
+fn saved_promises(node: Node) -> Map<Text, Promise>? {
+  if node.promises.is_empty() { return none }
+
+  var promises = Map<Text, Promise>()
+  for topic in node.samples {
+    promise = node.promises.get(topic) else continue
+    promises["{topic}"] = Map.of(promise.keys().sorted(), name => (name, promise[name]))
+  }
+
+  promises
+}
+
 pub fn encode(diagram: Diagram) -> Text {
   boxes = diagram.nodes.map(node => SavedBox {
     name: node.name,
@@ -25,6 +41,7 @@ pub fn encode(diagram: Diagram) -> Text {
     column: node.place.column,
     row: node.place.row,
     samples: if node.kind is :publisher { node.samples.map(topic => "{topic}") } else { none },
+    promises: saved_promises(node),
   })
 
   arrows = diagram.arrows.map(arrow => SavedArrow {
@@ -50,10 +67,11 @@ pub fn decode(bytes: [u8]) -> Diagram {
 
 data UnknownBox { name: Text }
 
-fn entering(item: Str, enter: fn() fails Refusal | topics.Invalid | UnknownBox) {
+fn entering(item: Str, enter: fn() fails Refusal | BadPromise | topics.Invalid | UnknownBox) {
   enter() catch e {
     reason: Text = match e {
       Refusal(refusal) => refusal.message
+      BadPromise(bad) => "{bad}"
       topics.Invalid(invalid) => "{invalid}"
       UnknownBox(unknown) => "no box is named \"{unknown.name}\""
     }
@@ -66,6 +84,11 @@ fn add_box(edit diagram: Diagram, box: SavedBox) {
   diagram.add_node(box.name, box.kind, Place { column: box.column, row: box.row })
   if box.samples is some(samples) {
     diagram.set_samples(diagram.nodes.size - 1, samples.map(text => Topic.parse(text)))
+  }
+
+  if box.promises is some(promises) {
+    parsed = promises.map((text, promise) => (Topic.parse(text), promise))
+    diagram.add_promises(diagram.nodes.size - 1, Map.of_pairs(parsed))
   }
 }
 

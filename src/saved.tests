@@ -1,8 +1,9 @@
-import ./sketches { awkward_tangle, shop, tangle }
+import ./sketches { awkward_tangle, promised_shop, shop, tangle, with_promises }
 
 test "a diagram reads back as it was saved" (seed: u64) {
   for diagram in [tangle(seed, 12), awkward_tangle(seed, 12)] {
     expect decode(encode(diagram)) == diagram
+    expect decode(encode(with_promises(diagram, seed))) == with_promises(diagram, seed)
   }
 }
 
@@ -37,8 +38,50 @@ test "a mistake in a file is refused, with where it is" {
 }
 
 test "a damaged file is read or refused, without a crash" (position: u16, new_byte: u8?) {
-  var bytes = encode(shop()).into_bytes()
+  var bytes = encode(each(shop(), promised_shop())).into_bytes()
   at = Int(position) % bytes.size
   if new_byte is some(byte) { bytes[at] = byte } else { bytes.truncate(at) }
   _ = decode(bytes) catch Unreadable(_) { return }
+}
+
+const example: [u8] = embed "../examples/shop.json"
+
+test "a diagram without promises is saved as it was before there were any" {
+  expect encode(decode(example)) == example
+  expect problem_after(`"name": "shop"`, `"name": "shop", "promises": {}`) == "none"
+}
+
+test "promises are saved in their samples' order, with their queues by name" {
+  expect json.parse(encode(promised_shop())).at("boxes").item(0).at("promises").json()
+    == `{"order.us.paid":{"billing":1},"order.eu.paid":{"billing":1,"europe":2},`
+      + `"order.eu":{"unsorted":1},"login":{}}`
+}
+
+fn problem_with(box: Str, promises: Str) -> Text {
+  problem_after(`"name": "` + box + `"`, `"promises": ` + promises + `, "name": "` + box + `"`)
+}
+
+test "a promise needs a sample, valid names and 1 to 999 copies, and no key can come twice" {
+  expect problem_with("shop", `{"login": {"gone": 999, "orders": 1}}`) == "none"
+  expect problem_with("shop", `{"logout": {}}`)
+    == `boxes[0]: "logout" has a promise, but the box doesn't send it`
+  expect problem_with("shop", `{"login": {"": 1}}`)
+    == `boxes[0]: a promise has "", which can't be a queue's name`
+  expect problem_with("shop", `{"login": {"billing ": 1}}`).contains("can't be a queue's name")
+  expect problem_with("orders", each(`{"login": {}}`, `{}`))
+    == "boxes[1]: only a publisher has promises"
+  for count in ["0", "-1", "1000", "1.5", `"1"`, "null"] {
+    expect problem_with("shop", `{"login": {"billing": ` + count + `}}`)
+      .contains("boxes[0].promises")
+  }
+
+  expect problem_with("shop", `{"login": null}`).contains("boxes[0].promises")
+  for twice in [
+    `{"login": {"billing": 1, "billing": 1}}`,
+    `{"login": {}, "login": {}}`,
+    `{"login": {}, "\u006cogin": {}}`,
+    `{}, "promises": {}`,
+  ] {
+    expect problem_with("shop", twice).contains("twice")
+  }
 }

@@ -1,14 +1,30 @@
 // Short ways to make diagrams for tests.
 import random
-import ./diagram { Arrow, Diagram, Kind, Label, Place, Refusal }
+import ./diagram { Arrow, Diagram, Kind, Label, Place, Promise, Refusal }
 import ./topics { Pattern, Topic }
 
 fn label_of(text: Str) -> Label {
   if text == "else" { :fallback } else { :pattern(Pattern.parse(text)) }
 }
 
+// The text is "QUEUE COPIES…".
+pub fn promise_of(text: Str) -> Promise {
+  words = text.words().list()
+  var promise = Promise()
+  for at in 0..words.size by 2 {
+    promise[words[at]] = words[at + 1].to_int() else panic("no copies")
+  }
+
+  promise
+}
+
+pub fn add_promise(edit diagram: Diagram, publisher: Str, topic: Str, promise: Str) {
+  node = diagram.node_named(publisher) else panic("no such publisher")
+  diagram.add_promises(node, Map.of_pairs([(Topic.parse(topic), promise_of(promise))]))
+}
+
 // Each line is "KIND NAME COLUMN ROW SAMPLE…" for a box, or "FROM > TO LABEL" for an arrow. The
-// label "else" makes a fallback arrow.
+// label "else" makes a fallback arrow. "PUBLISHER promises TOPIC QUEUE COPIES…" is a promise.
 pub fn sketch(lines: [Str]) -> Diagram {
   var diagram = Diagram.new()
   for line in lines {
@@ -17,6 +33,8 @@ pub fn sketch(lines: [Str]) -> Diagram {
       from = diagram.node_named(words[0]) else panic("no such source")
       to = diagram.node_named(words[2]) else panic("no such target")
       diagram.add_arrow(Arrow { from, to, label: label_of(words[3]) })
+    } else if words[1] == "promises" {
+      add_promise(edit diagram, words[0], words[2], words[3..].join(" "))
     } else {
       kind = Kind.from_name(words[0]) else panic("no such kind")
       column = words[2].to_int() else panic("no column")
@@ -50,6 +68,16 @@ pub fn shop() -> Diagram {
     "retry > orders refund.*.*",
     "retry > unsorted else",
   ])
+}
+
+// Each sample that doesn't loop is promised what it does.
+pub fn promised_shop() -> Diagram {
+  var diagram = shop()
+  add_promise(edit diagram, "shop", "login", "")
+  add_promise(edit diagram, "shop", "order.eu", "unsorted 1")
+  add_promise(edit diagram, "shop", "order.eu.paid", "europe 2 billing 1")
+  add_promise(edit diagram, "shop", "order.us.paid", "billing 1")
+  diagram
 }
 
 const few_labels: List<Text> = ["else", "else", "*", "*", "a", "b", "*.*", "a.*", "*.b", "a.b"]
@@ -157,4 +185,26 @@ pub fn awkward_tangle(seed: u64, size: Int) -> Diagram {
 
 fn reworded(text: Str, words: Map<Text, Text>) -> Text {
   text.split('.').map(word => Text(words.get(word) else word)).join(".")
+}
+
+// Gives most samples a promise. Those name queues, other boxes and a box that isn't there.
+pub fn with_promises(take diagram: Diagram, seed: u64) -> Diagram {
+  var rng = random.new(seed +% 1), promised = diagram
+  nodes = copy promised.nodes
+  for at, node in nodes {
+    for topic in node.samples {
+      if rng.below(4) == 0 { continue }
+      var promise = Promise()
+      if rng.below(12) == 0 { promise["gone"] = 1 }
+      for box in nodes {
+        if rng.below(if box.kind is :queue { 3 } else { 30 }) == 0 {
+          promise[box.name] = 1 + rng.below(3) / 2
+        }
+      }
+
+      promised.add_promises(at, Map.of_pairs([(topic, promise)]))
+    }
+  }
+
+  promised
 }
