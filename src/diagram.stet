@@ -56,6 +56,7 @@ pub table Refusal | message: Str {
   blank_name      | "a box needs a name"
   bad_name        | "a name can only have visible characters, with spaces between them"
   name_taken      | "another box has that name"
+  promised_twice  | "a promise would then have that name twice"
   place_taken     | "another box is in that place"
   not_a_publisher | "only a publisher has sample topics"
   out_of_queue    | "an arrow can't leave a queue"
@@ -113,6 +114,8 @@ pub fn Diagram.exits(self, node: Size) -> List<Size> {
   exits
 }
 
+pub fn Diagram.promise_count(self) -> Int { @nodes.sum(node => node.promises.size) }
+
 fn name_problem(name: Str) -> Refusal? {
   if unicode.trim(name).is_empty() { return :blank_name }
   if unicode.trim(name) != name or not topics.is_drawable(name) { return :bad_name }
@@ -132,18 +135,77 @@ pub fn Diagram.add_node(edit self, name: Str, kind: Kind, place: Place) {
   @nodes.push(Node { name, kind, place })
 }
 
+// The second promise is the first, with `to` in place of `from`.
+spec fn is_renamed(before: Promise, after: Promise, from: Str, to: Str) -> Bool {
+  every name: Text {
+    after.get(name)
+      == if name == to and before.has(from) {
+        before.get(from)
+      } else if name == from {
+        none
+      } else {
+        before.get(name)
+      }
+  }
+}
+
+// The box has promises for the same samples as before, and each differs only by the new name.
+spec fn follows_rename(before: Node, after: Node, from: Str, to: Str) -> Bool {
+  after == Node { ..before, promises: after.promises } and every topic: Topic {
+    match before.promises.get(topic) {
+      some(promise) => after.promises.get(topic) is some(now) and is_renamed(promise, now, from, to)
+      none => not after.promises.has(topic)
+    }
+  }
+}
+
+fn Node.rename_in_promises(edit self, from: Str, to: Str) {
+  claim follows_rename(old self, self, from, to)
+
+  for _, edit promise in @promises {
+    if promise.swap_remove(from) is some(copies) { promise[to] = copies }
+  }
+}
+
+fn Diagram.has_promise_with_both(self, one: Str, other: Str) -> Bool {
+  claim result == any node in @nodes {
+    any _, promise in node.promises { promise.has(one) and promise.has(other) }
+  }
+
+  @nodes.any(node => node.promises.any((_, promise) => promise.has(one) and promise.has(other)))
+}
+
+// A queue is renamed in every promise too.
 pub fn Diagram.rename(edit self, node: Size, name: Str) {
   require node < @nodes.size
 
-  spec renamed = (old @nodes).with_item_at(node, Node { ..(old @nodes)[node], name })
+  spec box = (old @nodes)[node]
+  spec renamed = (old @nodes).with_item_at(node, Node { ..box, name })
+  spec renames_a_queue = box.kind == :queue and box.name != name
   claim @arrows == old @arrows
-  claim @nodes == if succeeds { renamed } else { old @nodes }
+  claim if fails {
+    @nodes == old @nodes
+  } else if renames_a_queue {
+    @nodes.size == renamed.size
+      and every at, after in @nodes { follows_rename(renamed[at], after, box.name, name) }
+  } else {
+    @nodes == renamed
+  }
+
   claim succeeds
     == (name_problem(name) is none
-      and every at, other in old @nodes { at == node or other.name != name })
+      and (every at, other in old @nodes { at == node or other.name != name })
+      and not (renames_a_queue and (old self).has_promise_with_both(box.name, name)))
 
   if name_problem(name) is some(refusal) { fail refusal }
   if @node_named(name) is some(other) and other != node { fail Refusal.name_taken }
+
+  old_name = copy @nodes[node].name
+  if @nodes[node].kind is :queue and old_name != name {
+    if @has_promise_with_both(old_name, name) { fail Refusal.promised_twice }
+    for edit each_node in @nodes { each_node.rename_in_promises(old_name, name) }
+  }
+
   @nodes[node].name = name
 }
 

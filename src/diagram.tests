@@ -58,3 +58,31 @@ test "a topic that stays keeps its promise, and one that comes back has none" {
     (Topic.parse("order.eu.paid"), promise_of("billing 1 europe 2")),
   ])
 }
+
+fn promise_for(diagram: Diagram, topic: Str) -> Promise {
+  diagram.nodes[0].promises[Topic.parse(topic)]
+}
+
+test "a queue is renamed in every promise, unless one would have the name twice" {
+  var diagram = promised_shop()
+  diagram.rename(2, "billing")
+  expect diagram == promised_shop()
+  diagram.rename(2, "invoices")
+  diagram.remove_node(2)
+  expect promise_for(diagram, "order.us.paid") == promise_of("invoices 1")
+
+  before = copy diagram
+  expect diagram.rename(2, "invoices") fails Refusal.promised_twice
+  expect diagram == before
+  diagram.rename(4, "invoices")
+  expect promise_for(diagram, "order.eu") == promise_of("invoices 1")
+  expect promise_for(diagram, "order.eu.paid") == promise_of("invoices 1 europe 2")
+}
+
+test "renaming a box that isn't a queue changes no promise, even one that has its name" {
+  var diagram = shop()
+  sketches.add_promise(edit diagram, "shop", "login", "orders 1 shop 2 gone 3")
+  diagram.rename(0, "store")
+  diagram.rename(1, "gone")
+  expect promise_for(diagram, "login") == promise_of("orders 1 shop 2 gone 3")
+}

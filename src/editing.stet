@@ -39,6 +39,16 @@ fn App.change<E>(edit self, apply: fn(edit Diagram) fails E) {
   @replace_diagram(diagram)
 }
 
+// Applies an edit that may remove samples, and says how many promises went with them.
+fn App.change_samples<E>(edit self, apply: fn(edit Diagram) fails E) {
+  before = @sheet.diagram.promise_count()
+  @change(apply)
+  removed = before - @sheet.diagram.promise_count()
+  if removed > 0 {
+    @inform("{removed.with_noun("promise was", "promises were")} removed")
+  }
+}
+
 // The lit sample stays lit if it's still there, so that an edit's effect on it is seen at once.
 fn App.replace_diagram(edit self, diagram: Diagram) {
   @is_unsaved = true
@@ -75,6 +85,8 @@ fn App.go_to(edit self, version: Version) -> Version {
   left
 }
 
+pub fn App.inform(edit self, message: Str) { @notice = Notice { text: message } }
+
 pub fn App.warn(edit self, message: Str) { @notice = Notice { text: message, is_problem: true } }
 
 pub fn App.ask(edit self, question: Question) {
@@ -109,7 +121,8 @@ fn App.apply_answer(edit self, question: Question, answer: Str) {
       if kind is :publisher { @ask(:samples(@sheet.diagram.nodes.size - 1)) }
     }
     :name(node) => @change(diagram => diagram.rename(node, answer))
-    :samples(node) => @change(diagram => diagram.set_samples(node, topics.parse_list(answer)))
+    :samples(node) =>
+      @change_samples(diagram => diagram.set_samples(node, topics.parse_list(answer)))
     :new_arrow(from, to) =>
       @change(diagram => diagram.add_arrow(Arrow { from, to, label: typed_label(answer) }))
     :label(arrow) => @change(diagram => diagram.relabel(arrow, typed_label(answer)))
@@ -125,7 +138,9 @@ pub fn App.put_down(edit self, node: Size) {
   @change(diagram => diagram.move(node, place)) catch refusal { @warn(refusal.message) }
 }
 
-pub fn App.remove_box(edit self, node: Size) { @change(diagram => diagram.remove_node(node)) }
+pub fn App.remove_box(edit self, node: Size) {
+  @change_samples(diagram => diagram.remove_node(node))
+}
 
 pub fn App.start_arrow(edit self, from: Size) {
   @sheet.diagram.check_source(from) catch refusal { return @warn(refusal.message) }

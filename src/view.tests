@@ -4,7 +4,7 @@ import unicode
 import ./diagram { Diagram, Node, Place }
 import ./report
 import ./saved
-import ./sketches { shop, sketch, tangle }
+import ./sketches { promise_of, promised_shop, shop, sketch, tangle, with_promises }
 import ./topics { Topic }
 import ./traces
 
@@ -367,6 +367,16 @@ fn Model.of(diagram: Diagram) -> Model {
 
 fn Model.sorted(self) -> Model { Model { ..self, links: @links.sorted_by(link => "{link}") } }
 
+fn Model.rename_in_promises(edit self, from: Str, to: Str) {
+  for edit box in @boxes {
+    for _, edit promise in box.promises {
+      promise = Map.of_pairs(
+        promise.map((name, copies) => (Text(if name == from { to } else { name }), copies))
+      )
+    }
+  }
+}
+
 // Returns the keys that take the cursor from one place to the other.
 fn way(from: Place, to: Place) -> Text {
   (across, down) = (to.column - from.column, to.row - from.row)
@@ -402,6 +412,7 @@ fn edit_both(
     :rename => {
       _ = editor.press("\r{erase_line}{fresh}\r")
       model.boxes[at].name = "{fresh}"
+      if box.kind is :queue { model.rename_in_promises(box.name, "{fresh}") }
       for edit link in model.links {
         if link.from == box.name { link.from = "{fresh}" }
         if link.to == box.name { link.to = "{fresh}" }
@@ -414,6 +425,7 @@ fn edit_both(
     :set_samples => {
       _ = editor.press("t{erase_line}{fresh}\r")
       model.boxes[at].samples = [Topic { words: ["{fresh}"] }]
+      model.boxes[at].promises = Map()
     }
     :remove_box => {
       _ = editor.press("x")
@@ -448,7 +460,7 @@ fn edit_both(
 
 test "a typed edit changes just what was picked, asks to be saved, and can be undone" (seed: u64) {
   set_time_limit(120s)
-  var rng = random.new(seed), editor = Editor(tangle(seed, 8), (60, 12))
+  var rng = random.new(seed), editor = Editor(with_promises(tangle(seed, 8), seed), (60, 12))
   var model = Model.of(editor.diagram())
   for fresh in 4..20 {
     before = model.sorted()
@@ -520,4 +532,22 @@ test "the keys for the box under the cursor fit on one line" {
   lines = editor.press("").lines().map(line => Text(line))
   expect lines[0].ends_with("? help  q quit")
   expect lines[23] == "a arrow  tab pick  t topics  enter name  m move  x delete  space send"
+}
+
+test "editing topics and deleting a publisher say how many promises they removed" {
+  var editor = Editor(promised_shop())
+  expect editor.press("t{erase_line}login order.eu.paid order.uk.paid login\r")
+    .contains("2 promises were removed")
+  expect editor.diagram().nodes[0].promises == Map.of_pairs([
+    (Topic.parse("login"), promise_of("")),
+    (Topic.parse("order.eu.paid"), promise_of("billing 1 europe 2")),
+  ])
+
+  _ = editor.press("z")
+  expect editor.diagram() == promised_shop()
+  expect editor.press("x").contains("4 promises were removed")
+  expect not editor.press("zt more\r").contains("removed")
+  expect not editor.press("llx").contains("removed")
+  expect editor.press("hht{erase_line}login order.eu order.eu.paid\r")
+    .contains("1 promise was removed")
 }
