@@ -2,6 +2,7 @@
 import unicode
 import ./diagram { Diagram }
 import ./picture
+import ./promises
 import ./traces { Trace, is_traced, trace_all }
 import ./walk { Loop, is_circle }
 
@@ -217,6 +218,32 @@ fn queue_rows(diagram: Diagram, traces: [Trace], queue: Size) -> List<List<Text>
   rows
 }
 
+const promise_headings: List<Text> = ["Publisher", "Topic", "Queue", "Promised", "Gets", "Result"]
+
+// Returns nothing if there's no promise.
+fn promise_table(diagram: Diagram, traces: [Trace]) -> Text {
+  if diagram.promise_count() == 0 { return "" }
+
+  verdicts = traces.map(trace => promises.judge(diagram, trace))
+  var rows = List<List<Text>>()
+  for at, trace in traces {
+    verdict = verdicts[at] else continue
+    publisher = diagram.nodes[trace.sample.publisher].name
+    for row in verdict.rows {
+      rows.push([
+        publisher,
+        "{trace.sample.topic}",
+        row.queue,
+        "{row.promised}",
+        "{row.gets}",
+        row.result(),
+      ])
+    }
+  }
+
+  "\nPromises\n\n{ruled_table(promise_headings, rows)}\n{promises.summary(verdicts)}\n"
+}
+
 pub fn tables(diagram: Diagram, traces: [Trace]) -> Text {
   by_sample = traces.flat_map(trace => sample_rows(diagram, trace))
   var by_queue = List<List<Text>>()
@@ -230,7 +257,7 @@ pub fn tables(diagram: Diagram, traces: [Trace]) -> Text {
 
     What each queue gets
 
-    {ruled_table(queue_headings, by_queue)}
+    {ruled_table(queue_headings, by_queue)}{promise_table(diagram, traces)}
     """
 }
 

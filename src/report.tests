@@ -1,6 +1,10 @@
 import ./hop_model { Run, model_run }
+import ./diagram { Arrow, Label, Promise }
 import ./saved
-import ./sketches { awkward_tangle, shop, sketch, tangle }
+import ./topics { Topic }
+import ./sketches {
+  add_promise, awkward_tangle, promised_shop, shop, sketch, tangle, with_promises,
+}
 
 fn table_lines(diagram: Diagram) -> List<Text> {
   tables(diagram, trace_all(diagram)).lines().map(line => Text(line))
@@ -250,4 +254,121 @@ const example_document: [u8] = embed "../examples/shop.routing.txt"
 
 test "the example's export is in step with it" {
   expect document(saved.decode(example_diagram)) == example_document
+}
+
+test "promises add a table to the end of the document" {
+  expect document(promised_shop()) == document(shop()) + """
+
+    Promises
+
+    Publisher  Topic          Queue       Promised  Gets  Result
+    ─────────  ─────          ─────       ────────  ────  ──────
+    shop       order.us.paid  billing     1         1     ok
+    shop       order.eu.paid  billing     1         1     ok
+    shop       order.eu.paid  europe      2         2     ok
+    shop       order.eu       unsorted    1         1     ok
+    shop       login          (no queue)  0         0     ok
+
+    4 promises: 4 kept, 0 broken
+
+    """
+}
+
+fn promise_lines(diagram: Diagram) -> List<Text> {
+  read_table(document(diagram), "Promises").map(row => row.join(", "))
+}
+
+test "a sample that loops breaks its promise, in a last row" {
+  var diagram = shop()
+  add_promise(edit diagram, "shop", "refund.eu.due", "")
+  add_promise(edit diagram, "shop", "order.eu.paid", "billing 1 europe 1")
+  var expected: List<Text> = [
+    "shop, order.eu.paid, billing, 1, 1, ok",
+    "shop, order.eu.paid, europe, 1, 2, BROKEN",
+    "shop, refund.eu.due, (a loop), 0, endless, BROKEN",
+  ]
+  expect promise_lines(diagram) == expected
+
+  diagram.add_arrow(Arrow { from: 4, to: 2, label: Label.parse("refund.*.*") })
+  expected.insert(2, "shop, refund.eu.due, billing, 0, endless, BROKEN")
+  expect promise_lines(diagram) == expected
+}
+
+test "a promise is one publisher's, drops don't matter, and a router's name gets no copies" {
+  var diagram = sketch([
+    "publisher p 0 0 t",
+    "publisher r 0 1 t",
+    "queue q 1 0",
+    "router x 1 1",
+    "p > q t",
+    "p > x t",
+    "p promises t q 1",
+    "r promises t q 1",
+  ])
+  expect promise_lines(diagram) == ["p, t, q, 1, 1, ok", "r, t, q, 1, 0, BROKEN"]
+  expect document(diagram).ends_with("\n2 promises: 1 kept, 1 broken\n")
+
+  add_promise(edit diagram, "p", "t", "q 1 x 1")
+  expect promise_lines(diagram)
+    == ["p, t, q, 1, 1, ok", "p, t, x, 1, 0, BROKEN", "r, t, q, 1, 0, BROKEN"]
+}
+
+test "a promise's rows are in code point order" {
+  diagram =
+    sketch(["publisher p 0 0 t", "queue b 1 0", "p > b t", "p promises t 😀 1 ｚ 1 é 1 a 1 Z 1"])
+  expect read_table(document(diagram), "Promises").map(row => row[2])
+    == ["Z", "a", "b", "é", "ｚ", "😀"]
+}
+
+// Returns the promise's rows, from the model.
+fn Sent.promise_rows(self, diagram: Diagram, promise: Promise) -> List<List<Text>> {
+  var counts = Map<Text, (Text, Text)>()
+  for name, copies in promise { counts[name] = ("{copies}", "0") }
+  for at, node in diagram.nodes {
+    if node.kind is :queue and @run.arrivals[at] > 0 {
+      counts.get_or_insert(node.name, ("0", "")).1 = @run.copies(at)
+    }
+  }
+
+  var rows =
+    counts.map((name, pair) => (Text(name), pair.0, pair.1)).sorted_by(row => row.0.char_list())
+  if @run.is_endless.has(true) { rows.push(("(a loop)", "0", "endless")) }
+  if rows.is_empty() { rows.push(("(no queue)", "0", "0")) }
+  rows.map(((name, promised, gets)) => {
+    row: List<Text> = [
+      @publisher,
+      @topic,
+      name,
+      promised,
+      gets,
+      if promised == gets { "ok" } else { "BROKEN" },
+    ]
+    row
+  })
+}
+
+test "the table of promises is the model's, and they change nothing else in the document" (
+  seed: u64,
+  is_awkward: Bool,
+) {
+  plain = any_tangle(seed, is_awkward)
+  diagram = with_promises(plain, seed)
+  var expected = List<List<List<Text>>>()
+  for sent in send_all(diagram) {
+    publisher = diagram.node_named(sent.publisher) else panic("no such box")
+    promise = diagram.nodes[publisher].promises.get(Topic.parse(sent.topic)) else continue
+    expected.push(sent.promise_rows(diagram, promise))
+  }
+
+  text = document(diagram)
+  if expected.is_empty() {
+    expect text == document(plain)
+    return
+  }
+
+  expect text.starts_with(document(plain) + "\nPromises\n")
+  expect read_table(text, "Promises") == expected.flat_map(rows => copy rows)
+  kept = expected.count(rows => rows.all(row => row[5] == "ok"))
+  noun = if expected.size == 1 { "promise" } else { "promises" }
+  expect text.ends_with("\n\n{expected.size} {noun}: {kept} kept, {expected.size - kept} broken\n")
 }

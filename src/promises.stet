@@ -1,0 +1,86 @@
+// Compares where a sample goes with what was promised for it.
+import ./copies { Copies }
+import ./diagram { Diagram, Promise }
+import ./traces { Sample, Trace, is_traced }
+
+// The box gets just the copies that are promised to its name, which may be none.
+spec fn gets_its_share(diagram: Diagram, trace: Trace, promise: Promise, node: Int) -> Bool {
+  diagram.nodes.get(node) is some(box)
+    and trace.copies.get(node) is some(:exactly(count))
+    and count.value() == if promise.get(box.name) is some(promised) { promised } else { 0 }
+}
+
+// **Kept.** The sample meets no loop, each queue gets just what it's promised, and each name in the
+// promise is a queue's.
+pub spec fn keeps(diagram: Diagram, trace: Trace, promise: Promise) -> Bool {
+  trace.walk.loops.is_empty()
+    and (every at, node in diagram.nodes {
+      if node.kind == :queue { gets_its_share(diagram, trace, promise, at) }
+    })
+    and every name, _ in promise {
+      any node in diagram.nodes { node.kind == :queue and node.name == name }
+    }
+}
+
+// A row of the table of promises.
+pub data Row { queue: Text, promised: Size, gets: Copies }
+
+pub fn Row.is_ok(self) -> Bool {
+  claim result == (@gets is :exactly(count) and count.value() == @promised)
+
+  @gets is :exactly(count) and count.to_u64() == u64(@promised)
+}
+
+pub fn Row.result(self) -> Str {
+  if @is_ok() { "ok" } else { "BROKEN" }
+}
+
+// Returns the copies that get to each queue that the sample reaches.
+pub fn arrivals(diagram: Diagram, trace: Trace) -> Map<Text, Copies> {
+  var arrivals = Map<Text, Copies>()
+  for queue in trace.deliveries { arrivals[diagram.nodes[queue].name] = trace.copies[queue] }
+  arrivals
+}
+
+// Returns a row for each name that's promised or reached, in code point order.
+fn queue_rows(promise: Promise, arrived: Map<Text, Copies>) -> List<Row> {
+  Set.of(promise.keys() + arrived.keys()).keys().sorted().map(queue => Row {
+    queue,
+    promised: promise.get(queue) else 0,
+    gets: arrived.get(queue) else Copies.of(0),
+  })
+}
+
+// How one promise has fared.
+pub data Verdict { rows: List<Row> }
+
+pub fn Verdict.is_kept(self) -> Bool { @rows.all(row => row.is_ok()) }
+
+fn compare(diagram: Diagram, trace: Trace, promise: Promise) -> Verdict {
+  claim if is_traced(diagram, trace) { result.is_kept() == keeps(diagram, trace, promise) }
+
+  var rows = queue_rows(promise, arrivals(diagram, trace))
+  if not trace.walk.loops.is_empty() {
+    rows.push(Row { queue: "(a loop)", promised: 0, gets: :endless })
+  } else if rows.is_empty() {
+    rows.push(Row { queue: "(no queue)", promised: 0, gets: Copies.of(0) })
+  }
+
+  Verdict { rows }
+}
+
+pub fn promise_for(diagram: Diagram, sample: Sample) -> read Promise? {
+  diagram.nodes[sample.publisher].promises.get(sample.topic)
+}
+
+// Returns none if the sample has no promise.
+pub fn judge(diagram: Diagram, trace: Trace) -> Verdict? {
+  compare(diagram, trace, try promise_for(diagram, trace.sample))
+}
+
+// Returns a line such as "4 promises: 3 kept, 1 broken".
+pub fn summary(verdicts: [Verdict?]) -> Text {
+  kept = verdicts.count(each => each is some(verdict) and verdict.is_kept())
+  broken = verdicts.count(each => each is some(verdict) and not verdict.is_kept())
+  "{(kept + broken).with_noun("promise", "promises")}: {kept} kept, {broken} broken"
+}
