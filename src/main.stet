@@ -2,11 +2,15 @@
 import cli
 import io
 import system
+import ./diagram { Diagram }
 import ./editor
 import ./files { Paths }
+import ./promises { breaks_its_promise }
+import ./traces { trace_all }
 
 // Draws publishers, routing points and queues, and shows where each sample topic goes. DIAGRAM is
-// a JSON file, which is saved as it changes, and is created if it's missing.
+// a JSON file, which is saved as it changes, and is created if it's missing. --export and --check
+// exit with 3 if a promise is broken.
 data Options {
   diagram: cli.File,
   out: cli.File?,  // where to export (NAME.routing.txt in this folder, for NAME.json)
@@ -23,19 +27,40 @@ fn edit_on_screen(chosen: Paths) -> u8 {
   }
 }
 
-fn export(chosen: Paths) -> u8 {
-  files.export(chosen, files.read_diagram(chosen.diagram))
-  0
+const broken_status: u8 = 3
+
+// Lists what's broken on standard error, and returns true if anything is.
+fn report_broken(diagram: Diagram) -> Bool {
+  claim result == any trace in trace_all(diagram) { breaks_its_promise(diagram, trace) }
+
+  lines = promises.broken_lines(diagram)
+  for line in lines { io.print_error(line) }
+  not lines.is_empty()
 }
 
-fn check(chosen: Paths) -> u8 {
-  claim never uses files except [files.read]
+fn export(chosen: Paths, diagram: Diagram) -> u8 {
+  claim if succeeds {
+    (result == 3) == any trace in trace_all(diagram) { breaks_its_promise(diagram, trace) }
+  }
 
-  if files.is_in_step(chosen, files.read_diagram(chosen.diagram)) { return 0 }
+  files.export(chosen, diagram)
+  if report_broken(diagram) { broken_status } else { 0 }
+}
+
+fn check(chosen: Paths, diagram: Diagram) -> u8 {
+  claim never uses files except [files.read]
+  claim if succeeds {
+    (result == 3) == any trace in trace_all(diagram) { breaks_its_promise(diagram, trace) }
+  }
+
+  // This comes first, since a document that can't be read outranks a broken promise.
+  is_in_step = files.is_in_step(chosen, diagram)
+  if report_broken(diagram) { return broken_status }
+  if is_in_step { return 0 }
   io.report(1, "routemap: {chosen.document.display()} isn't in step with the diagram")
 }
 
-// 1 is kept for a check that finds a difference.
+// 1 is kept for a check that finds a difference, and 3 for a broken promise.
 fn complain(message: Str) -> u8 { io.report(2, "routemap: {system.unquoted_line(message)}") }
 
 fn run(options: Options, chosen: Paths) -> u8 {
@@ -43,8 +68,8 @@ fn run(options: Options, chosen: Paths) -> u8 {
   claim never uses files except [files.read, files.export, editor.run]
   claim if options.check { files.export never called and editor.run never called }
 
-  if options.export { return export(chosen) }
-  if options.check { return check(chosen) }
+  if options.export { return export(chosen, files.read_diagram(chosen.diagram)) }
+  if options.check { return check(chosen, files.read_diagram(chosen.diagram)) }
   edit_on_screen(chosen)
 }
 

@@ -11,7 +11,7 @@ import server/scenarios {
 import ./diagram { Diagram, Place }
 import ./report
 import ./saved
-import ./sketches { shop, sketch }
+import ./sketches { add_promise, promised_shop, shop, sketch }
 
 fn with_shop(scene: fn()) {
   scenarios.run(main, autostart: false, files: [("shop.json", saved.encode(shop()))], scene)
@@ -586,5 +586,77 @@ test "Esc and a key are Alt if they're within 50 ms, and otherwise two keys" wit
     app.type_text("x")
     wait(1s)
     expect saved_diagram("shop.json").nodes.size == boxes
+  })
+}
+
+const payed_lines = """
+  broken: shop: order.us.paid: billing promised 1, gets 0
+  broken: shop: order.us.paid: unsorted promised 0, gets 1
+  broken: shop: order.eu.paid: billing promised 1, gets 0
+
+  """
+
+test "a broken promise exits with 3, which outranks 1 and not 2" with scenarios {
+  with_shop(() => {
+    write_file("shop.json", saved.encode(promised_shop()))
+    expect run_command("shop.json --export") == CommandResult {}
+    expect run_command("shop.json --check") == CommandResult {}
+
+    write_file("shop.json", saved.encode(promised_shop()).replace("order.*.paid", "order.*.payed"))
+    for option in ["--check", "--export", "--check"] {
+      expect run_command("shop.json {option}")
+        == CommandResult { exit_code: 3, stderr: payed_lines }
+    }
+
+    document = read_file("shop.routing.txt") else panic("it's missing")
+    expect document.ends_with("\n4 promises: 2 kept, 2 broken\n")
+
+    main_host().edit_disk(disk => { _ = disk.files.swap_remove("shop.routing.txt") })
+    for command in ["shop.json --check", "shop.json --export --out shop.json"] {
+      failed = run_command(command)
+      expect failed.exit_code == 2 and not failed.stderr.contains("broken")
+    }
+  })
+}
+
+test "a broken row's line has its names whole, and a loop has one too" with scenarios {
+  with_shop(() => {
+    var diagram = shop()
+    add_promise(edit diagram, "shop", "refund.eu.due", "{"q".repeat(9000)} 2")
+    diagram.rename(0, `the "注" \ shop`)
+    write_file("shop.json", saved.encode(diagram))
+    lead = `broken: the "注" \ shop: refund.eu.due:`
+    expect run_command("shop.json --export") == CommandResult {
+      exit_code: 3,
+      stderr: "{lead} {"q".repeat(9000)} promised 2, gets 0\n{lead} (a loop) promised 0, gets endless\n",
+    }
+  })
+}
+
+test "a file with a bad promise is refused by every command, and nothing is written"
+    with scenarios {
+  (box, bad) = each(
+    ("shop", `{"logout": {}}`),
+    ("shop", `{"login": {"billing": 0}}`),
+    ("shop", `{"login": {"billing": 1000}}`),
+    ("shop", `{"login": {"billing": 1.5}}`),
+    ("shop", `{"login": {"": 1}}`),
+    ("shop", `{"login": {"billing": 1, "billing": 1}}`),
+    ("shop", `{"login": {}, "login": {}}`),
+    ("orders", `{"login": {}}`),
+  )
+  with_shop(() => {
+    name = "\"name\": \"{box}\""
+    write_file("shop.json", saved.encode(shop()).replace(name, "{name}, \"promises\": {bad}"))
+    write_file("shop.routing.txt", report.document(shop()))
+    before = main_host().edit_disk(disk => copy disk.files)
+    for options in ["--export", "--export --out new.txt", "--check"] {
+      refused = run_command("shop.json {options}")
+      expect refused.exit_code == 2 and refused.stderr.contains("isn't a diagram: ")
+    }
+
+    app = start_command("shop.json", has_terminal: true)
+    expect app.wait_for_exit(10s) == 2 and app.terminal_output().contains("isn't a diagram: ")
+    expect main_host().edit_disk(disk => copy disk.files) == before
   })
 }

@@ -1,7 +1,7 @@
 // Compares where a sample goes with what was promised for it.
 import ./copies { Copies }
 import ./diagram { Diagram, Promise }
-import ./traces { Sample, Trace, is_traced }
+import ./traces { Sample, Trace, is_traced, trace_all }
 
 // The box gets just the copies that are promised to its name, which may be none.
 spec fn gets_its_share(diagram: Diagram, trace: Trace, promise: Promise, node: Int) -> Bool {
@@ -33,6 +33,10 @@ pub fn Row.is_ok(self) -> Bool {
 
 pub fn Row.result(self) -> Str {
   if @is_ok() { "ok" } else { "BROKEN" }
+}
+
+pub Row is Shown {
+  fn text(self) -> Text { "{@queue} promised {@promised}, gets {@gets}" }
 }
 
 // Returns the copies that get to each queue that the sample reaches.
@@ -69,12 +73,26 @@ fn compare(diagram: Diagram, trace: Trace, promise: Promise) -> Verdict {
   Verdict { rows }
 }
 
+pub fn Verdict.differences(self) -> List<Row> { @rows.filter(row => not row.is_ok()) }
+
 pub fn promise_for(diagram: Diagram, sample: Sample) -> read Promise? {
   diagram.nodes[sample.publisher].promises.get(sample.topic)
 }
 
+pub spec fn breaks_its_promise(diagram: Diagram, trace: Trace) -> Bool {
+  diagram.nodes.get(trace.sample.publisher) is some(node)
+    and node.promises.get(trace.sample.topic) is some(promise)
+    and not keeps(diagram, trace, promise)
+}
+
 // Returns none if the sample has no promise.
 pub fn judge(diagram: Diagram, trace: Trace) -> Verdict? {
+  claim (result is not none)
+    == diagram.nodes[trace.sample.publisher].promises.has(trace.sample.topic)
+  claim if is_traced(diagram, trace) and result is some(verdict) {
+    verdict.is_kept() == not breaks_its_promise(diagram, trace)
+  }
+
   compare(diagram, trace, try promise_for(diagram, trace.sample))
 }
 
@@ -83,4 +101,23 @@ pub fn summary(verdicts: [Verdict?]) -> Text {
   kept = verdicts.count(each => each is some(verdict) and verdict.is_kept())
   broken = verdicts.count(each => each is some(verdict) and not verdict.is_kept())
   "{(kept + broken).with_noun("promise", "promises")}: {kept} kept, {broken} broken"
+}
+
+// Returns a line for each BROKEN row.
+pub fn broken_lines(diagram: Diagram) -> List<Text> {
+  claim result.is_empty()
+    == every trace in trace_all(diagram) { not breaks_its_promise(diagram, trace) }
+
+  if diagram.promise_count() == 0 { return [] }
+
+  var lines = List<Text>()
+  for trace in trace_all(diagram) {
+    verdict = judge(diagram, trace) else continue
+    publisher = diagram.nodes[trace.sample.publisher].name
+    for row in verdict.differences() {
+      lines.push("broken: {publisher}: {trace.sample.topic}: {row}")
+    }
+  }
+
+  lines
 }
