@@ -56,6 +56,17 @@ pub fn App.send(edit self, offset: Int) {
   count = @sheet.traces.size
   if count == 0 { return }
   sample = (if @lit is some(lit) { lit.sample + offset } else { min(offset, 0) }).floor_mod(count)
+  @light(sample)
+}
+
+// Sends the first sample after the lit one whose promise is broken, going round at the end.
+pub fn App.send_next_broken(edit self) {
+  first = @sheet.broken.first() else return @inform("No promise is broken")
+  lit = @lit?.sample else -1
+  @light(@sheet.broken.first_where(sample => sample > lit) else first)
+}
+
+fn App.light(edit self, sample: Size) {
   @lit = Lit { sample, flight: Flight.new(@sheet.traces[sample]) }
 }
 

@@ -6,8 +6,9 @@ import terminal
 import unix { SignalKind }
 import extra/term_ui as ui
 import ./alt_escape { WithoutAltEscape }
-import ./app { App, Notice }
+import ./app { App }
 import ./files { OpenFile, Paths }
+import ./promises
 import ./saved
 import ./view
 
@@ -54,7 +55,15 @@ fn write_files(paths: Paths, edit state: State) {
       return state.app.warn("Not exported: {e}")
     }
 
-    state.app.notice = Notice { text: "Exported to {paths.document.display()}" }
+    // The count comes first, since a long path would push it off the screen.
+    sheet = state.app.sheet
+    count: Text = if sheet.diagram.promise_count() > 0 {
+      "{promises.summary(sheet.verdicts)}. "
+    } else {
+      ""
+    }
+
+    state.app.inform("{count}Exported to {paths.document.display()}")
   }
 }
 

@@ -82,6 +82,7 @@ fn browsing_keys(edit app: App) {
   cursor_keys(edit app)
   if app.node() is some(node) { box_keys(edit app, node) } else { empty_place_keys(edit app) }
   sample_keys(edit app)
+  if ui.is_pressed(:char('n')) { app.send_next_broken() }
   if ui.is_pressed(:escape) { app.lit = none }
   if ui.is_pressed(:char('z')) { app.undo() }
   if ui.is_pressed(:char('y')) { app.redo() }

@@ -660,3 +660,18 @@ test "a file with a bad promise is refused by every command, and nothing is writ
     expect main_host().edit_disk(disk => copy disk.files) == before
   })
 }
+
+test "e writes the document though promises are broken, and says how many" with scenarios {
+  with_shop(() => {
+    write_file("shop.json", saved.encode(promised_shop()))
+    app = open("shop.json")
+    press(app, "e", "4 promises: 4 kept, 0 broken. Exported to ./shop.routing.txt")
+    press(app, "\r\x15store\rll\r\x15invoices\r", "invoices gets")
+    wait(1s)
+    expect run_command("shop.json --check").exit_code == 1
+
+    press(app, "xe", "4 promises: 2 kept, 2 broken. Exported to ./shop.routing.txt")
+    expect quit(app) == 0
+    expect read_file("shop.routing.txt") == report.document(saved_diagram("shop.json"))
+  })
+}

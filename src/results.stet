@@ -8,6 +8,14 @@ import ./report { Fate, name_in_line }
 import ./sheet { Sheet }
 
 const list_height = 5
+const broken_style = Style { color: :red, bold: true }
+
+// This has a row to itself, so that no long name or message can hide it.
+pub fn broken_count(sheet: Sheet) {
+  if sheet.broken.is_empty() { return }
+  count = sheet.broken.size.with_noun("promise", "promises")
+  ui.label("{count} broken (n sends the next, and s shows why)", style: broken_style)
+}
 
 // Lists the samples around the one that's lit.
 pub fn sample_list(app: App) {
@@ -31,7 +39,9 @@ pub fn sample_list(app: App) {
   })
 
   ui.with_size(height: :fixed(shown.size), (columns, _) => {
-    width = name_width(names, outcomes, columns)
+    // The mark comes first, where nothing cuts it off. It takes no room until a promise is broken.
+    mark = if sheet.broken.is_empty() { "" } else { "BROKEN " }
+    width = name_width(names, outcomes, columns, mark.size)
     for row, name in names {
       is_lit = lit == first + row
       sample = Run {
@@ -39,19 +49,24 @@ pub fn sample_list(app: App) {
         style: Style { reverse: is_lit },
       }
 
-      ui.styled_text([sample] + outcomes[row], wraps: false)
+      margin = Run {
+        text: if sheet.broken.has(first + row) { mark } else { " ".repeat(mark.size) },
+        style: broken_style,
+      }
+
+      ui.styled_text([margin, sample] + outcomes[row], wraps: false)
     }
   })
 }
 
 // Returns the width for "publisher: topic". It gives way to the outcomes until they have half the
 // row.
-fn name_width(names: [Text], outcomes: [List<Run>], columns: Size) -> Int {
+fn name_width(names: [Text], outcomes: [List<Run>], columns: Size, indent: Size) -> Int {
   // A name has a marker and two spaces round it, and each outcome begins with a gap.
   (margins, gap) = (3, 2)
   widest_name = names.map(name => unicode.display_width(name)).max() else 0
   needed = outcomes.map(runs => runs.sum(run => unicode.display_width(run.text))).max() else 0
-  room = columns - margins - min(needed, gap + columns.ceil_div(2))
+  room = columns - indent - margins - min(needed, gap + columns.ceil_div(2))
   min(widest_name, max(room, 0))
 }
 

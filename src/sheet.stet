@@ -1,17 +1,35 @@
 // A diagram with all that's worked out from it, so that the screen needn't do that for each frame.
 import ./diagram { Diagram }
 import ./layout { Layout }
+import ./promises { Verdict, breaks_its_promise }
 import ./traces { Trace, trace_all }
 
 pub type Sheet {
   pub readonly diagram: Diagram,
   pub readonly layout: Layout,
   pub readonly traces: List<Trace>,
+  // For each trace. It's none for a sample without a promise.
+  pub readonly verdicts: List<Verdict?>,
+  // The positions of the traces whose promises are broken, in order.
+  pub readonly broken: List<Size>,
 }
   // **Never stale.** The traces and the layout on the screen are those of the diagram there.
   claim @traces == trace_all(@diagram)
   claim identical(@layout, Layout.new(@diagram))
+  // So are the verdicts on its promises.
+  claim @verdicts.size == @traces.size
+    and every at, trace in @traces { @verdicts[at] == promises.judge(@diagram, trace) }
+  claim every at: Size {
+    @broken.has(at) == (at < @traces.size and breaks_its_promise(@diagram, @traces[at]))
+  }
 
 pub fn Sheet.new(diagram: Diagram) -> Sheet {
-  Sheet { diagram, layout: Layout.new(diagram), traces: trace_all(diagram) }
+  traces = trace_all(diagram)
+  verdicts = traces.map(trace => promises.judge(diagram, trace))
+  var broken = List<Size>()
+  for at, judged in verdicts {
+    if judged is some(verdict) and not verdict.is_kept() { broken.push(at) }
+  }
+
+  Sheet { diagram, layout: Layout.new(diagram), traces, verdicts, broken }
 }

@@ -20,6 +20,7 @@ pub fn show(edit app: App) {
     )
   } else {
     canvas.show(edit app)
+    results.broken_count(app.sheet.value)
     results.sample_list(app)
     status_line(edit app)
   }

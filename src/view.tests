@@ -2,6 +2,7 @@
 import random
 import unicode
 import ./diagram { Diagram, Node, Place }
+import ./promises
 import ./report
 import ./saved
 import ./sketches { promise_of, promised_shop, shop, sketch, tangle, with_promises }
@@ -550,4 +551,45 @@ test "editing topics and deleting a publisher say how many promises they removed
   expect not editor.press("llx").contains("removed")
   expect editor.press("hht{erase_line}login order.eu order.eu.paid\r")
     .contains("1 promise was removed")
+}
+
+// On the shop's sheet, these keys relabel order.*.paid, which breaks two promises.
+const misspell_paid = "l\t\r{erase_line}order.*.payed\r"
+
+test "the sheet says at once how many promises are broken, and n sends each in turn" {
+  var editor = Editor(promised_shop())
+  expect not editor.press("").lower_ascii().contains("broken")
+  expect editor.press("n").contains("No promise is broken") and editor.app.lit is none
+
+  screen = editor.press(misspell_paid)
+  expect screen.contains("\n2 promises broken") and screen.count("BROKEN") == 2
+  for topic in ["order.us.paid", "order.eu.paid", "order.us.paid"] {
+    expect editor.press("n").contains("\nBROKEN ▸ shop: {topic} ") and editor.app.is_in_flight()
+  }
+
+  expect editor.press("  ").contains("\n       ▸ shop: order.eu ")
+  expect editor.press("n").contains("▸ shop: order.us.paid")
+  expect not editor.press("z").lower_ascii().contains("broken")
+}
+
+test "the count and the mark show on a narrow screen, whatever I'm doing on the sheet" {
+  topic = "t".repeat(70)
+  diagram = sketch(["publisher p 0 0 {topic}", "queue q 1 0", "p > q *", "p promises {topic}"])
+  var editor = Editor(diagram, (each(20, 40, 80), each(8, 24)))
+  editor.app.save_problem = "the disk is full"
+  screen = editor.press(each("", "n", "t", "m", "a", "\t", "z"))
+  expect screen.contains("\n1 promise broken") and screen.contains("\nBROKEN ")
+  expect screen.contains("► q\n")
+}
+
+test "a deleted queue's name gets no copies, until a queue takes it" {
+  var editor = Editor(promised_shop())
+  expect not editor.press("\r{erase_line}store\rll\r{erase_line}invoices\r").contains("broken")
+  expect editor.press("x").contains("2 promises broken")
+  expect saved.decode(saved.encode(editor.diagram())) == editor.diagram()
+  expect editor.press("j\r{erase_line}invoices\r")
+    .contains("a promise would then have that name twice")
+  expect editor.press("\x1bj\r{erase_line}invoices\r").contains("1 promise broken")
+  expect promises.broken_lines(editor.diagram())
+    == ["broken: store: order.eu.paid: invoices promised 1, gets 0"]
 }
