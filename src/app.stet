@@ -1,9 +1,12 @@
 // The state of the editor, and what the user can do to it. There are no ports here.
-part editing
+part editing, promising
 
 import unicode
-import ./diagram { Arrow, Coordinate, Diagram, Kind, Label, Place, Refusal }
+import ./diagram {
+  Arrow, BadPromise, Coordinate, Diagram, Kind, Label, Place, Promise, Refusal, max_promised,
+}
 import ./flight { Flight }
+import ./promises
 import ./sheet { Sheet }
 import ./topics
 import ./traces { Sample }

@@ -285,6 +285,18 @@ pub fn Diagram.add_promises(edit self, node: Size, promises: Map<Topic, Promise>
   for topic, promise in promises { @nodes[node].promises[topic] = promise }
 }
 
+pub fn Diagram.remove_promise(edit self, node: Size, topic: Topic) {
+  require node < @nodes.size
+
+  spec before = (old @nodes)[node].promises
+  claim @arrows == old @arrows and same_but_for_promises(old @nodes, @nodes, node)
+  claim every other: Topic {
+    @nodes[node].promises.get(other) == if other == topic { none } else { before.get(other) }
+  }
+
+  @nodes[node].promises.swap_remove(topic)
+}
+
 fn touches(arrow: Arrow, node: Size) -> Bool { arrow.from == node or arrow.to == node }
 
 // Removes a box and its arrows.

@@ -11,6 +11,8 @@ pub type Mode =
   | on_arrow(arrow: Size)
   // A page of text covers the picture.
   | reading(Page)
+  // The page of promises covers the picture, and this sample is picked there, if there's any.
+  | on_promise(sample: Size)
   // The answer so far is in `App.answer`.
   | asking(Question)
 
@@ -53,6 +55,10 @@ fn App.change_samples<E>(edit self, apply: fn(edit Diagram) fails E) {
 fn App.replace_diagram(edit self, diagram: Diagram) {
   @is_unsaved = true
   before = replace(edit @sheet, Frozen.of(Sheet.new(diagram)))
+  if @mode is :on_promise(picked) and picked < before.traces.size {
+    @mode = :on_promise(same_sample(before.value, picked, @sheet.value) else 0)
+  }
+
   lit = @lit.take() else return
   sample = same_sample(before.value, lit.sample, @sheet.value) else return
   @lit = Lit { sample, flight: Flight.landed(@sheet.traces[sample]) }

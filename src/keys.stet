@@ -76,6 +76,11 @@ fn is_delete_pressed() -> Bool {
   ui.is_pressed(:char('x'), help: "delete") or ui.is_pressed(:delete)
 }
 
+fn history_keys(edit app: App) {
+  if ui.is_pressed(:char('z')) { app.undo() }
+  if ui.is_pressed(:char('y')) { app.redo() }
+}
+
 // The keys that don't depend on the cursor are named in the title bar.
 fn browsing_keys(edit app: App) {
   if ui.is_pressed(:char('?')) { app.open_page(help) }
@@ -84,8 +89,8 @@ fn browsing_keys(edit app: App) {
   sample_keys(edit app)
   if ui.is_pressed(:char('n')) { app.send_next_broken() }
   if ui.is_pressed(:escape) { app.lit = none }
-  if ui.is_pressed(:char('z')) { app.undo() }
-  if ui.is_pressed(:char('y')) { app.redo() }
+  history_keys(edit app)
+  if ui.is_pressed(:char('s')) { app.open_promises() }
   if ui.is_pressed(:char('v')) {
     app.open_page(report.tables(app.sheet.diagram, app.sheet.traces))
   }
@@ -104,6 +109,30 @@ fn page_keys(edit app: App, page: Page) {
   }
 
   if ui.is_pressed(:escape, help: "back") or "qv?".chars.any(key => ui.is_pressed(:char(key))) {
+    app.mode = :browsing
+  }
+}
+
+// The list of samples takes the arrow keys itself.
+fn picked_sample_keys(edit app: App, picked: Size) {
+  if ui.is_pressed(:char('c'), help: "promise") { app.promise_as_it_goes(picked) }
+  if ui.is_pressed(:char('C'), help: "all") { app.promise_the_rest(picked) }
+  if ui.is_pressed(:char('x'), help: "remove") or ui.is_pressed(:delete) {
+    app.remove_promise(picked)
+  }
+
+  for way in [Direction.down, :up] {
+    if ui.is_pressed(:char(way.letter)) { app.pick_sample(picked + way.y) }
+    if ui.is_pressed(way.key, mods: :shift) or ui.is_pressed(:char(way.capital)) {
+      ui.scroll_by("details", way.y)
+    }
+  }
+}
+
+fn promise_page_keys(edit app: App, picked: Size) {
+  if not app.sheet.traces.is_empty() { picked_sample_keys(edit app, picked) }
+  history_keys(edit app)
+  if ui.is_pressed(:escape, help: "back") or "qs".chars.any(key => ui.is_pressed(:char(key))) {
     app.mode = :browsing
   }
 }
@@ -133,6 +162,7 @@ pub fn handle(edit app: App) {
       if is_delete_pressed() { app.remove_arrow(arrow) }
     }
     :reading(page) => return page_keys(edit app, page)
+    :on_promise(picked) => return promise_page_keys(edit app, picked)
     // The text input has its own keys.
     :asking(_) => {}
   }

@@ -1,6 +1,7 @@
 // Compares where a sample goes with what was promised for it.
 import ./copies { Copies }
-import ./diagram { Diagram, Promise }
+import ./diagram { Count, Diagram, Promise, max_promised }
+import ./topics { Topic }
 import ./traces { Sample, Trace, is_traced, trace_all }
 
 // The box gets just the copies that are promised to its name, which may be none.
@@ -120,4 +121,46 @@ pub fn broken_lines(diagram: Diagram) -> List<Text> {
   }
 
   lines
+}
+
+pub table Obstacle | message: Str {
+  loops            | "goes round a loop"
+  too_many_copies  | "brings a queue over 999 copies"
+}
+
+// Returns the promise that says what the sample does now.
+pub fn as_it_goes(diagram: Diagram, trace: Trace) -> Promise {
+  claim if succeeds and is_traced(diagram, trace) { keeps(diagram, trace, result) }
+  claim fails
+    == (trace.walk.loops.size > 0 or any queue in trace.deliveries {
+      trace.copies.get(queue) is some(copies) and copies.is_at_least(max_promised + 1)
+    })
+
+  if not trace.walk.loops.is_empty() { fail Obstacle.loops }
+
+  var promise = Promise()
+  for queue in trace.deliveries {
+    promise[diagram.nodes[queue].name] =
+      as_count(trace.copies[queue]) else fail Obstacle.too_many_copies
+  }
+
+  promise
+}
+
+fn as_count(copies: Copies) -> Count? {
+  :exactly(count) = copies else return none
+  Count.of(try count.to_u64())
+}
+
+// Promises what it does now for each of these samples that has no promise, and can be given one.
+pub fn promise_the_rest(edit diagram: Diagram, traces: [Trace]) {
+  // Each publisher's are added together, since that reads all of its samples.
+  var made = Map<Size, Map<Topic, Promise>>()
+  for trace in traces {
+    if promise_for(diagram, trace.sample) is not none { continue }
+    promise = as_it_goes(diagram, trace) catch _ { continue }
+    made.get_or_insert(trace.sample.publisher, Map())[trace.sample.topic] = promise
+  }
+
+  for publisher, promises in made { diagram.add_promises(publisher, promises) }
 }

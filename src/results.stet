@@ -8,13 +8,23 @@ import ./report { Fate, name_in_line }
 import ./sheet { Sheet }
 
 const list_height = 5
-const broken_style = Style { color: :red, bold: true }
+pub const broken_style = Style { color: :red, bold: true }
 
 // This has a row to itself, so that no long name or message can hide it.
 pub fn broken_count(sheet: Sheet) {
   if sheet.broken.is_empty() { return }
   count = sheet.broken.size.with_noun("promise", "promises")
   ui.label("{count} broken (n sends the next, and s shows why)", style: broken_style)
+}
+
+// Draws a line across the screen, with this title in it.
+pub fn rule(title: Str) {
+  ui.row(() => {
+    ui.label("── {title} ", style: Style { dim: true })
+    ui.canvas(height: :fixed(1), (edit frame) => frame.put(0, 0, "─".repeat(frame.columns), Style {
+      dim: true,
+    }))
+  })
 }
 
 // Lists the samples around the one that's lit.
@@ -25,19 +35,11 @@ pub fn sample_list(app: App) {
   first = max(min((lit else 0) - list_height / 2, count - list_height), 0)
   end = min(first + list_height, count)
   shown = sheet.traces[first..end]
-  names =
-    shown.map(trace => "{sheet.diagram.nodes[trace.sample.publisher].name}: {trace.sample.topic}")
-  outcomes = shown.map(trace => report.fates(sheet.diagram, trace).map(fate => {
-    Run { text: "  {fate_text(fate)}", style: outcome_style(fate.outcome) }
-  }))
+  names = List.filled_by(shown.size, row => sheet.sample_name(first + row))
+  outcomes = shown.map(trace => report.fates(sheet.diagram, trace)
+    .map(fate => { fate_run(fate, indent: "  ") }))
 
-  ui.row(() => {
-    ui.label("── {report.summary(sheet.traces)} ", style: Style { dim: true })
-    ui.canvas(height: :fixed(1), (edit frame) => frame.put(0, 0, "─".repeat(frame.columns), Style {
-      dim: true,
-    }))
-  })
-
+  rule(report.summary(sheet.traces))
   ui.with_size(height: :fixed(shown.size), (columns, _) => {
     // The mark comes first, where nothing cuts it off. It takes no room until a promise is broken.
     mark = if sheet.broken.is_empty() { "" } else { "BROKEN " }
@@ -68,6 +70,10 @@ fn name_width(names: [Text], outcomes: [List<Run>], columns: Size, indent: Size)
   needed = outcomes.map(runs => runs.sum(run => unicode.display_width(run.text))).max() else 0
   room = columns - indent - margins - min(needed, gap + columns.ceil_div(2))
   min(widest_name, max(room, 0))
+}
+
+pub fn fate_run(fate: Fate, indent: Str = "") -> Run {
+  Run { text: "{indent}{fate_text(fate)}", style: outcome_style(fate.outcome) }
 }
 
 fn fate_text(fate: Fate) -> Text {

@@ -33,3 +33,9 @@ pub fn Sheet.new(diagram: Diagram) -> Sheet {
 
   Sheet { diagram, layout: Layout.new(diagram), traces, verdicts, broken }
 }
+
+// Returns "publisher: topic" for one of the traces.
+pub fn Sheet.sample_name(self, at: Size) -> Text {
+  sample = @traces[at].sample
+  "{@diagram.nodes[sample.publisher].name}: {sample.topic}"
+}

@@ -4,6 +4,7 @@ import extra/tui { Style }
 import ./app { App, Question }
 import ./canvas
 import ./keys
+import ./promise_page
 import ./results
 
 const hop_time = 250ms
@@ -18,6 +19,9 @@ pub fn show(edit app: App) {
       page.lines.value.size,
       at => ui.label(page.lines.value[at], first_column: page.first_column),
     )
+  } else if app.mode is :on_promise(picked) {
+    promise_page.show(edit app, picked)
+    status_line(edit app)
   } else {
     canvas.show(edit app)
     results.broken_count(app.sheet.value)
@@ -36,7 +40,9 @@ fn title_bar(app: App) {
   } else {
     ui.row(style: Style { reverse: true }, () => {
       ui.label(" {app.title}", width: :fill)
-      if app.mode is :browsing { ui.label("  v tables  e export  z undo  ? help  q quit ") }
+      if app.mode is :browsing {
+        ui.label("  s promises  v tables  e export  z undo  ? help  q quit ")
+      }
     })
   }
 }
@@ -58,7 +64,7 @@ fn status_line(edit app: App) {
       "Move the cursor to where the arrow from {app.sheet.diagram.nodes[from].name} ends.",
       style: prompt_style,
     )
-    :reading(_) => {}
+    :reading(_) | :on_promise(_) => {}
     :on_arrow(arrow) => ui.label(results.arrow_summary(app.sheet.value, arrow))
     :asking(question) => ui.row(gap: 1, () => {
       (prompt, example) = wording(question)

@@ -55,6 +55,7 @@ test "the picture can be scrolled without the cursor, until that moves" {
 test "a screen of any size can be drawn" (columns: u8, rows: u8) {
   var editor = Editor(shop(), (Int(columns), Int(rows)))
   expect editor.press("ljj").lines().size <= rows
+  expect editor.press("sC").lines().size <= rows
 }
 
 // Returns the screen once the sample that these keys send has landed.
@@ -334,7 +335,7 @@ test "a picked arrow can be relabeled or deleted" {
 
 const some_keys: List<Text> = [
   "h", "j", "k", "l", "l", "J", "L", "\r", "\r", "\t", "\x1b", "a", "m", "x", "z", "y", " ", "[",
-  "t", "v", "?", "r", "ua\r", "pb\rb\r", "rc\r", "al\r*\r", "aj\r\r", "\tx",
+  "t", "v", "?", "r", "ua\r", "pb\rb\r", "rc\r", "al\r*\r", "aj\r\r", "\tx", "s", "sC", "c", "n",
 ]
 
 test "whatever is typed, the diagram can be saved, and undo gets back to the start" (
@@ -592,4 +593,138 @@ test "a deleted queue's name gets no copies, until a queue takes it" {
   expect editor.press("\x1bj\r{erase_line}invoices\r").contains("1 promise broken")
   expect promises.broken_lines(editor.diagram())
     == ["broken: store: order.eu.paid: invoices promised 1, gets 0"]
+}
+
+fn wide_fan() -> Diagram {
+  var lines: List<Text> = [
+    "publisher p 0 0 {"t".repeat(70)}",
+    "router dead_end 1 30",
+    "p > dead_end *",
+  ]
+  for at in 0..30 {
+    lines += ["queue {fan_queue(at)} 1 {at}", "p > {fan_queue(at)} *"]
+  }
+
+  sketch(lines.map(line => line[..]))
+}
+
+fn fan_queue(at: Int) -> Text { "{"q".repeat(18)}{at.zero_pad(2)}" }
+
+const page_down = "\x1b[6~"
+
+// Returns each screen on the way to the end of the picked sample's details.
+fn Editor.read_down(edit self, key: Str) -> Text {
+  var screens: List<Text> = [@press("")]
+  loop {
+    next = @press(key)
+    if screens.has(next) { return screens.join("\n") }
+    screens.push(next)
+  }
+}
+
+test "s lists every sample with its standing, and shows what differs for the picked one" {
+  var editor = Editor(promised_shop())
+  screen = editor.press(misspell_paid + "s" + each("j", "\x1b[B", "kjjk"))
+  expect screen.contains("── 4 promises: 2 kept, 2 broken ─")
+  expect screen.contains("""
+      BROKEN      shop: order.us.paid
+    ▸ BROKEN      shop: order.eu.paid
+      kept        shop: order.eu
+      no promise  shop: refund.eu.due
+      kept        shop: login
+    """)
+
+  expect screen.contains("""
+    shop: order.eu.paid
+
+    What differs
+    billing promised 1, gets 0
+
+    Outcomes
+    ► europe (2 copies)
+
+    Promise
+    1 copy to billing
+    2 copies to europe
+    """)
+
+  expect editor.press("jjjjj").contains("✗ dropped at shop\n\nPromise\nno copy to any queue\n")
+  expect editor.press("q").contains("╭publisher╮") and not editor.session.has_quit()
+  expect editor.press("[s").contains("▸ kept        shop: login")
+}
+
+test "a sample's topic, outcomes and promise can all be read at 80 by 24" {
+  var editor = Editor(wide_fan())
+  _ = editor.press("sc")
+  screens = editor.read_down(each(page_down, "J", "\x1b[1;2B"))
+  expect screens.contains("t".repeat(70)) and screens.contains("✗ dropped at dead_end")
+  for at in 0..30 {
+    expect screens.contains("► {fan_queue(at)}") and screens.contains("1 copy to {fan_queue(at)}")
+  }
+}
+
+test "a topic or a name that's larger than the screen wraps and scrolls" {
+  (topic, queue) = ("{"t".repeat(3000)}注", "{"q".repeat(3000)}文")
+  var editor = Editor(sketch(["publisher p 0 0 {topic} u", "queue {queue} 1 0", "p > {queue} *"]))
+  _ = editor.press("s")
+  screens = editor.read_down(page_down)
+  expect screens.contains("注") and screens.contains("文")
+  expect editor.press("j").contains("\np: u ")
+}
+
+test "C promises the samples that have no promise, as one step, and says how many" {
+  var editor = Editor(shop())
+  expect editor.press("sC").contains("4 promises made, 1 skipped")
+  expect editor.diagram() == promised_shop() and editor.app.is_unsaved
+  _ = editor.press("z")
+  expect editor.diagram() == shop()
+  _ = editor.press("y")
+  expect editor.diagram() == promised_shop()
+
+  _ = editor.press("\x1b" + misspell_paid)
+  broken = editor.diagram()
+  expect editor.press("sC").contains("0 promises made, 1 skipped")
+  expect editor.diagram() == broken and editor.app.past.size == 2
+}
+
+test "c promises what the picked sample does now, and x removes just its promise" {
+  var editor = Editor(promised_shop())
+  expect editor.press(misspell_paid + "sjc").contains("▸ kept        shop: order.eu.paid")
+  expect editor.diagram().nodes[0].promises[Topic.parse("order.eu.paid")] == promise_of("europe 2")
+  expect editor.press("kx").contains("3 promises: 3 kept, 0 broken")
+  expect editor.press("x").contains("this sample has no promise")
+  expect editor.press("jjjc").contains("this sample goes round a loop")
+  expect editor.app.past.size == 3
+  _ = editor.press("zzz")
+  expect editor.diagram() == promised_shop()
+}
+
+// p sends 27 times 37 copies of each sample to q, and one more of `over`. It drops 1000 of `lost`.
+fn multiplier() -> Diagram {
+  var lines: List<Text> = [
+    "publisher p 0 0 most over lost",
+    "router r 1 0",
+    "queue q 2 0",
+    "router x 2 1",
+  ]
+  lines += List.filled(27, Text("p > r *")) + List.filled(37, Text("r > q *"))
+  lines += ["p > q over", "p > x lost"] + List.filled(37, Text("r > x lost"))
+  sketch(lines.map(line => line[..]))
+}
+
+test "999 copies can be promised and 1000 can't, unless they're dropped" {
+  var editor = Editor(multiplier())
+  expect editor.press("sjc").contains("over 999 copies") and editor.app.past.is_empty()
+  expect editor.press("C").contains("2 promises made, 1 skipped")
+  expect editor.diagram().nodes[0].promises
+    == Map.of(["most", "lost"], topic => (Topic.parse(topic), promise_of("q 999")))
+}
+
+test "on the page, the same sample stays picked through an undo, while it's there" {
+  var editor = Editor(Diagram.new())
+  _ = editor.press("pp\ra b\rt{erase_line}c a b\rsjj")
+  expect editor.press("z").contains("▸ no promise  p: b")
+  expect editor.press("z").contains("There's no sample")
+  expect editor.press("cCxj\r").contains("There's no sample") and editor.diagram().nodes.size == 1
+  expect editor.press("y").contains("▸ no promise  p: a")
 }

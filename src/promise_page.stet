@@ -1,0 +1,104 @@
+// The page that lists every sample, with all that's known about the one that's picked.
+import extra/term_ui as ui
+import extra/tui { Run, Style }
+import ./app { App }
+import ./promises { Verdict }
+import ./report
+import ./results
+import ./sheet { Sheet }
+
+const max_list_height = 8
+const heading_style = Style { bold: true }
+
+table Standing | text: Str    | style: Style {
+  kept         | "kept"       | Style { color: :green }
+  broken       | "BROKEN"     | results.broken_style
+  unpromised   | "no promise" | Style { dim: true }
+}
+
+fn Standing.of(verdict: Verdict?) -> Standing {
+  judged = verdict else return :unpromised
+  if judged.is_kept() { :kept } else { :broken }
+}
+
+pub fn show(edit app: App, picked: Size) {
+  sheet = copy app.sheet
+  if sheet.traces.is_empty() {
+    ui.text("There's no sample to promise. Add a publisher with p, and give it topics with t.")
+    return ui.spacer()
+  }
+
+  results.rule(promises.summary(sheet.verdicts))
+  ui.with_size((_, rows) => {
+    height = min(sheet.traces.size, min(rows.ceil_div(3), max_list_height))
+    scroll_keys(max(rows - height - 2, 1))
+    chosen = ui.list(
+      "samples",
+      sheet.traces.size,
+      picked,
+      takes_focus: false,
+      height: :fixed(height),
+      at => {
+        standing = Standing.of(sheet.verdicts[at])
+        ui.styled_text(
+          [
+            Run {
+              text: "{if at == picked { "▸" } else { " " }} {standing.text.pad_end(10)}  ",
+              style: standing.style,
+            },
+            Run { text: sheet.sample_name(at), style: Style {} },
+          ],
+          wraps: false,
+        )
+      },
+    )
+
+    if chosen != picked { app.pick_sample(chosen) }
+    ui.separator()
+    details(sheet.value, picked)
+  })
+}
+
+// These come before the list, which would otherwise take them.
+fn scroll_keys(page: Int) {
+  if ui.is_pressed(:page_down, help: "more") { ui.scroll_by("details", page) }
+  if ui.is_pressed(:page_up) { ui.scroll_by("details", -page) }
+}
+
+// The lines wrap and scroll, so nothing in them is cut off.
+fn details(sheet: Sheet, picked: Size) {
+  lines = detail_lines(sheet, picked)
+  if ui.has_changed("picked", "{picked}") { ui.scroll_to("details", 0) }
+  ui.scroll_list("details", lines.size, takes_focus: false, at => {
+    ui.text(lines[at].text, style: lines[at].style)
+  })
+}
+
+fn detail_lines(sheet: Sheet, picked: Size) -> List<Run> {
+  var lines: List<Run> = [Run { text: sheet.sample_name(picked), style: heading_style }]
+  verdict = sheet.verdicts[picked]
+  if verdict is some(judged) and not judged.is_kept() {
+    lines += section("What differs", judged.differences()
+      .map(row => Run { text: "{row}", style: results.broken_style }))
+  }
+
+  trace = sheet.traces[picked]
+  lines += section(
+    "Outcomes",
+    report.fates(sheet.diagram, trace).map(fate => results.fate_run(fate)),
+  )
+  if promises.promise_for(sheet.diagram, trace.sample) is some(promise) {
+    var shares = promise.keys()
+      .sorted()
+      .map(queue => { "{promise[queue].with_noun("copy", "copies")} to {queue}" })
+
+    if shares.is_empty() { shares.push("no copy to any queue") }
+    lines += section("Promise", shares.map(text => Run { text, style: Style {} }))
+  }
+
+  lines
+}
+
+fn section(heading: Str, lines: [Run]) -> List<Run> {
+  [Run { text: "", style: Style {} }, Run { text: heading, style: heading_style }] + lines
+}
