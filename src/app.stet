@@ -5,6 +5,7 @@ import unicode
 import ./diagram {
   Arrow, BadPromise, Coordinate, Diagram, Kind, Label, Place, Promise, Refusal, max_promised,
 }
+import ./draft { Draft, TooMany }
 import ./flight { Flight }
 import ./promises
 import ./sheet { Sheet }

@@ -13,6 +13,8 @@ pub type Mode =
   | reading(Page)
   // The page of promises covers the picture, and this sample is picked there, if there's any.
   | on_promise(sample: Size)
+  // This sample's promise is being edited.
+  | drafting(sample: Size, Draft)
   // The answer so far is in `App.answer`.
   | asking(Question)
 

@@ -2,6 +2,7 @@
 import extra/term_ui as ui
 import extra/tui { Key }
 import ./app { App, Page }
+import ./draft { Draft }
 import ./report
 
 const help = """
@@ -67,10 +68,10 @@ fn box_keys(edit app: App, node: Size) {
   if ui.is_pressed(:enter, help: "name") { app.ask(:name(node)) }
   if ui.is_pressed(:char('m'), help: "move") { app.mode = :moving(node) }
   if is_delete_pressed() { app.remove_box(node) }
-  if "pru".chars.any(letter => ui.is_pressed(:char(letter))) {
-    app.warn("move to an empty place to add a box")
-  }
+  if is_any_pressed("pru") { app.warn("move to an empty place to add a box") }
 }
+
+fn is_any_pressed(keys: Str) -> Bool { keys.chars.any(key => ui.is_pressed(:char(key))) }
 
 fn is_delete_pressed() -> Bool {
   ui.is_pressed(:char('x'), help: "delete") or ui.is_pressed(:delete)
@@ -108,13 +109,12 @@ fn page_keys(edit app: App, page: Page) {
     }
   }
 
-  if ui.is_pressed(:escape, help: "back") or "qv?".chars.any(key => ui.is_pressed(:char(key))) {
-    app.mode = :browsing
-  }
+  if ui.is_pressed(:escape, help: "back") or is_any_pressed("qv?") { app.mode = :browsing }
 }
 
 // The list of samples takes the arrow keys itself.
 fn picked_sample_keys(edit app: App, picked: Size) {
+  if ui.is_pressed(:enter, help: "edit") { app.start_draft(picked) }
   if ui.is_pressed(:char('c'), help: "promise") { app.promise_as_it_goes(picked) }
   if ui.is_pressed(:char('C'), help: "all") { app.promise_the_rest(picked) }
   if ui.is_pressed(:char('x'), help: "remove") or ui.is_pressed(:delete) {
@@ -132,9 +132,36 @@ fn picked_sample_keys(edit app: App, picked: Size) {
 fn promise_page_keys(edit app: App, picked: Size) {
   if not app.sheet.traces.is_empty() { picked_sample_keys(edit app, picked) }
   history_keys(edit app)
-  if ui.is_pressed(:escape, help: "back") or "qs".chars.any(key => ui.is_pressed(:char(key))) {
-    app.mode = :browsing
+  if ui.is_pressed(:escape, help: "back") or is_any_pressed("qs") { app.mode = :browsing }
+}
+
+// The list of names takes Up and Down itself.
+fn picked_name_keys(edit app: App, shown: Draft) {
+  copies = shown.copies(shown.row)
+  if ui.is_pressed(:char('j')) { app.change_draft(draft => draft.pick(shown.row + 1)) }
+  if ui.is_pressed(:char('k')) { app.change_draft(draft => draft.pick(shown.row - 1)) }
+  if ui.is_pressed(:right, help: "more") or is_any_pressed("l+") {
+    app.change_draft(draft => draft.set(copies + 1))
   }
+
+  if (ui.is_pressed(:left, help: "fewer") or is_any_pressed("h-")) and copies > 0 {
+    app.change_draft(draft => draft.set(copies - 1))
+  }
+
+  if ui.is_pressed(:char('x'), help: "take out") or ui.is_pressed(:delete) {
+    app.change_draft(draft => draft.set(0))
+  }
+
+  if ui.is_pressed(:backspace) { app.change_draft(draft => draft.erase_digit()) }
+  for digit, key in "0123456789".char_list() {
+    if ui.is_pressed(:char(key)) { app.change_draft(draft => draft.type_digit(digit)) }
+  }
+}
+
+fn draft_keys(edit app: App, picked: Size, draft: Draft) {
+  if not draft.names.value.is_empty() { picked_name_keys(edit app, draft) }
+  if ui.is_pressed(:enter, help: "promise this") { app.set_promise(picked, draft.promise) }
+  if ui.is_pressed(:escape, help: "cancel") { app.pick_sample(picked) }
 }
 
 pub fn handle(edit app: App) {
@@ -163,6 +190,7 @@ pub fn handle(edit app: App) {
     }
     :reading(page) => return page_keys(edit app, page)
     :on_promise(picked) => return promise_page_keys(edit app, picked)
+    :drafting(picked, draft) => return draft_keys(edit app, picked, draft)
     // The text input has its own keys.
     :asking(_) => {}
   }

@@ -561,7 +561,7 @@ fn alt_keys() -> List<Text> {
 
 test "whatever I'm doing, Alt with any key changes nothing" with scenarios {
   set_time_limit(120s)
-  doing = each("", "j", " ", "z", "t", "tx\x02\x02", "ju", "m", "al", "\t", "v", "?")
+  doing = each("", "j", " ", "z", "t", "tx\x02\x02", "ju", "m", "al", "\t", "v", "?", "s", "s\r")
   with_shop(() => {
     app = open("shop.json")
     app.type_text(doing)
@@ -673,5 +673,36 @@ test "e writes the document though promises are broken, and says how many" with 
     press(app, "xe", "4 promises: 2 kept, 2 broken. Exported to ./shop.routing.txt")
     expect quit(app) == 0
     expect read_file("shop.routing.txt") == report.document(saved_diagram("shop.json"))
+  })
+}
+
+const example: [u8] = embed "../examples/shop.json"
+
+test "promises are saved like any edit, and undoing them leaves the file as it was" with scenarios {
+  scenarios.run(main, autostart: false, files: [("d.json", example.utf8_lossy())], () => {
+    app = open("d.json")
+    for key in ["sC", "z", "y"] {
+      app.type_text(key)
+      wait(1s)
+      if key == "z" {
+        expect read_file("d.json") == example.utf8_lossy()
+      } else {
+        expect saved_diagram("d.json").nodes[0] == promised_shop().nodes[0]
+      }
+    }
+
+    expect run_command("d.json --export") == CommandResult {}
+    expect run_command("d.json --check") == CommandResult {}
+  })
+}
+
+test "promises that can't be saved are rescued, without one that's still being edited"
+    with scenarios {
+  with_shop(() => {
+    app = open("shop.json")
+    write_file("shop.json", their_shop())
+    press(app, "sC\r5", "Not saved")
+    app.signal(:hup)
+    expect app.wait_for_exit(10s) == 129 and saved_diagram("shop.rescue.json") == promised_shop()
   })
 }

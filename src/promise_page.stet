@@ -1,7 +1,9 @@
 // The page that lists every sample, with all that's known about the one that's picked.
+import unicode
 import extra/term_ui as ui
 import extra/tui { Run, Style }
 import ./app { App }
+import ./draft { Draft }
 import ./promises { Verdict }
 import ./report
 import ./results
@@ -101,4 +103,38 @@ fn detail_lines(sheet: Sheet, picked: Size) -> List<Run> {
 
 fn section(heading: Str, lines: [Run]) -> List<Run> {
   [Run { text: "", style: Style {} }, Run { text: heading, style: heading_style }] + lines
+}
+
+// Shows the copies that the draft promises to each name, beside those that it gets.
+pub fn show_draft(edit app: App, picked: Size, draft: Draft) {
+  sheet = copy app.sheet
+  ui.label("The promise for {sheet.sample_name(picked)}", style: heading_style)
+  names = draft.names.value
+  if names.is_empty() {
+    ui.text("There's no queue yet, so all that you can promise is that it reaches none.")
+    return ui.spacer()
+  }
+
+  arrived = promises.arrivals(sheet.diagram, sheet.traces[picked])
+  ui.label("  Promised  Gets      Queue", style: Style { dim: true })
+  chosen = ui.list("names", names.size, draft.row, at => ui.row(() => {
+    is_queue =
+      sheet.diagram.node_named(names[at]) is some(node) and sheet.diagram.nodes[node].kind is :queue
+    gets: Text = if arrived.get(names[at]) is some(copies) {
+      "{copies}"
+    } else if is_queue {
+      "0"
+    } else {
+      "no queue"
+    }
+
+    marker = if at == draft.row { "▸" } else { " " }
+    ui.label(
+      "{marker} {"{draft.copies(at)}".pad_end(8)}  {unicode.fit(gets, 8)}  ",
+      width: :fixed(22),
+    )
+    ui.text(names[at], width: :fill)
+  }))
+
+  if chosen != draft.row { app.change_draft(changed => changed.pick(chosen)) }
 }

@@ -15,7 +15,7 @@ fn App.change_promises(edit self, picked: Size, apply: fn(edit Diagram) fails Ba
   @mode = :on_promise(picked)
 }
 
-fn App.set_promise(edit self, picked: Size, promise: Promise) {
+pub fn App.set_promise(edit self, picked: Size, promise: Promise) {
   Sample { publisher, topic } = copy @sheet.traces[picked].sample
   @change_promises(picked, diagram => diagram.add_promises(publisher, Map.of_pairs([
     (topic, promise),
@@ -43,4 +43,17 @@ pub fn App.promise_the_rest(edit self, picked: Size) {
   skipped = @sheet.verdicts.count(verdict => verdict is none)
   reason: Text = if skipped > 0 { " (for a loop, or over {max_promised} copies)" } else { "" }
   @inform("{made.with_noun("promise", "promises")} made, {skipped} skipped{reason}")
+}
+
+pub fn App.start_draft(edit self, picked: Size) {
+  promise = promises.promise_for(@sheet.diagram, @sheet.traces[picked].sample) else Promise()
+  @mode = :drafting(picked, Draft.new(@sheet.diagram, promise))
+}
+
+pub fn App.change_draft(edit self, apply: fn(edit Draft) fails TooMany) {
+  if edit @mode is :drafting(_, draft) {
+    apply(edit draft) catch _ {
+      @warn("a queue can be promised at most {max_promised} copies")
+    }
+  }
 }

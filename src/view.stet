@@ -22,6 +22,9 @@ pub fn show(edit app: App) {
   } else if app.mode is :on_promise(picked) {
     promise_page.show(edit app, picked)
     status_line(edit app)
+  } else if app.mode is :drafting(picked, draft) {
+    promise_page.show_draft(edit app, picked, draft)
+    status_line(edit app)
   } else {
     canvas.show(edit app)
     results.broken_count(app.sheet.value)
@@ -65,6 +68,9 @@ fn status_line(edit app: App) {
       style: prompt_style,
     )
     :reading(_) | :on_promise(_) => {}
+    :drafting(_, _) => if app.notice is none {
+      ui.label("Pick a queue with ↑ and ↓, and type its copies.", style: prompt_style)
+    }
     :on_arrow(arrow) => ui.label(results.arrow_summary(app.sheet.value, arrow))
     :asking(question) => ui.row(gap: 1, () => {
       (prompt, example) = wording(question)

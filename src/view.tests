@@ -1,7 +1,7 @@
 // A Session runs the view with no terminal.
 import random
 import unicode
-import ./diagram { Diagram, Node, Place }
+import ./diagram { Diagram, Node, Place, Promise }
 import ./promises
 import ./report
 import ./saved
@@ -55,7 +55,7 @@ test "the picture can be scrolled without the cursor, until that moves" {
 test "a screen of any size can be drawn" (columns: u8, rows: u8) {
   var editor = Editor(shop(), (Int(columns), Int(rows)))
   expect editor.press("ljj").lines().size <= rows
-  expect editor.press("sC").lines().size <= rows
+  expect editor.press("sC").lines().size <= rows and editor.press("\r").lines().size <= rows
 }
 
 // Returns the screen once the sample that these keys send has landed.
@@ -727,4 +727,131 @@ test "on the page, the same sample stays picked through an undo, while it's ther
   expect editor.press("z").contains("There's no sample")
   expect editor.press("cCxj\r").contains("There's no sample") and editor.diagram().nodes.size == 1
   expect editor.press("y").contains("▸ no promise  p: a")
+}
+
+fn Editor.promise(self, topic: Str) -> Promise? {
+  @diagram().nodes[0].promises.get(Topic.parse(topic))
+}
+
+test "Enter edits a promise, with no name to type, as one step" {
+  var editor = Editor(shop())
+  expect editor.press("sjjj\r\r").contains("▸ BROKEN      shop: refund.eu.due")
+  expect editor.press("kk\r\x1b[C\x1b[B1").contains("""
+    The promise for shop: order.eu.paid
+      Promised  Gets      Queue
+      1         1         billing
+    ▸ 1         2         europe
+      0         0         unsorted
+    """)
+
+  expect editor.press("\r").contains("What differs\neurope promised 1, gets 2\n")
+  expect editor.promise("refund.eu.due") == promise_of("")
+  expect editor.promise("order.eu.paid") == promise_of("billing 1 europe 1")
+  expect editor.press("\r\r").contains("0 kept, 2 broken") and editor.app.past.size == 2
+  expect editor.press("cjjx").contains("1 promise: 1 kept, 0 broken")
+}
+
+test "copies are typed or stepped, from 0 to 999" {
+  for (keys, expected) in [
+    ("999", "billing 999"),
+    ("999l", "billing 999"),
+    ("12\x7f3", "billing 13"),
+    ("12jk3", "billing 3"),
+    ("++-l", "billing 3"),
+    ("hhh\x1b[D", ""),
+    ("0", ""),
+    ("xjjjj07", "unsorted 7"),
+  ] {
+    var editor = Editor(promised_shop())
+    _ = editor.press("s\r{keys}\r")
+    expect (keys, editor.promise("order.us.paid")) == (keys, some(promise_of(expected)))
+  }
+
+  var editor = Editor(shop())
+  expect editor.press("s\r1000").contains("at most 999 copies")
+}
+
+test "a name that's no queue's can be taken out of a promise" {
+  var editor = Editor(promised_shop())
+  expect editor.press("llxsj\r").contains("▸ 1         no queue  billing")
+  expect editor.press("x\r").contains("▸ kept        shop: order.eu.paid")
+  expect editor.promise("order.eu.paid") == promise_of("europe 2")
+  expect editor.promise("order.us.paid") == promise_of("billing 1")
+}
+
+test "with no queue, a sample can still be promised none" {
+  var editor = Editor(sketch(["publisher p 0 0 t"]))
+  expect editor.press("s\r1lxj").contains("There's no queue yet")
+  expect editor.press("\r").contains("▸ kept        p: t")
+}
+
+test "long names that differ only at their ends can be told apart in the editor" {
+  stem = "q".repeat(100)
+  var editor = Editor(sketch(["publisher p 0 0 t", "queue {stem}注 1 0", "queue {stem}文 1 1"]))
+  screen = editor.press("s\r")
+  expect screen.contains("注") and screen.contains("文")
+}
+
+test "the last of 30 queues can be taken out, and Esc leaves the promise as it was" {
+  var editor = Editor(wide_fan())
+  take_out_last = "\r{each("j".repeat(40), "\x1b[F")}x"
+  _ = editor.press("sc")
+  promised = editor.diagram()
+  expect editor.press(take_out_last).contains("▸ 0         1         {fan_queue(29)}")
+  expect editor.press("\x1b").contains("▸ kept")
+  expect editor.diagram() == promised and editor.app.past.size == 1
+
+  expect editor.press(take_out_last + "\r").contains("\n{fan_queue(29)} promised 0, gets 1")
+  expect editor.press("\x1b").contains("\nBROKEN   p: ttt")
+}
+
+// Returns each promise under its publisher's name and its topic.
+fn all_promises(diagram: Diagram) -> Map<(Text, Topic), Promise> {
+  Map.of_pairs(diagram.nodes.flat_map(node => {
+    node.promises.map((topic, promise) => ((Text(node.name), topic), promise))
+  }))
+}
+
+const page_edits: List<Text> = ["c", "x", "C", "\r\r", "\r2j1\r", "\rx\r", "\rl\x1b"]
+
+test "a key on the page changes just the picked promise, or with C those that are missing" (
+  seed: u64,
+) {
+  set_time_limit(120s)
+  var rng = random.new(seed), editor = Editor(with_promises(tangle(seed, 8), seed), (60, 12))
+  start = editor.app.sheet
+  _ = editor.press("s")
+  for _ in 0..6 {
+    picked = rng.below(min(start.traces.size, 8))
+    sample = start.traces[picked].sample
+    own = (start.diagram.nodes[sample.publisher].name, sample.topic)
+    keys = page_edits[rng.below(page_edits.size)]
+    before = editor.diagram()
+    _ = editor.press("\x1b[H{"j".repeat(picked)}{keys}")
+    (had, has) = (all_promises(before), all_promises(editor.diagram()))
+    expect editor.app.sheet.traces == start.traces
+    expect if keys == "C" {
+      has.filter((key, _) => had.has(key)) == had
+    } else {
+      has.filter((key, _) => key != own) == had.filter((key, _) => key != own)
+    }
+
+    // What c or C has just promised is kept, and only a loop makes them skip one of these.
+    for at, trace in start.traces {
+      key = (start.diagram.nodes[trace.sample.publisher].name, trace.sample.topic)
+      if (keys == "c" and at == picked) or (keys == "C" and not had.has(key)) {
+        expect if trace.walk.loops.is_empty() {
+          has.has(key) and not editor.app.sheet.broken.has(at)
+        } else {
+          has.get(key) == had.get(key)
+        }
+      }
+    }
+
+    if has == had { continue }
+    _ = editor.press("z")
+    expect editor.diagram() == before
+    _ = editor.press("y")
+    expect all_promises(editor.diagram()) == has
+  }
 }
