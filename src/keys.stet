@@ -11,6 +11,7 @@ const help = """
     Space or ], [     send the next or previous sample, and light its path
     .  Esc            send the same sample again; put the light out
     v  e              view the delivery tables; export them with the picture
+    s  n              open the page of promises; send the next broken sample
     z  y              undo; redo
     q                 quit (changes are saved as they're made)
   On an empty place
@@ -22,10 +23,36 @@ const help = """
     Enter  m  x       rename, move or delete the box
 
   A label is a dotted pattern such as order.*.paid, where * stands for exactly
-  one word. Every arrow that matches carries its own copy of the message.
+  one word. Every arrow that matches carries its own copy of the message. An
+  arrow with an empty label is a fallback. It's followed only when no ordinary
+  arrow from its box matches, so by itself it carries everything.
 
-  An arrow with an empty label is a fallback. It's followed only when no
-  ordinary arrow from its box matches, so by itself it carries everything.
+  Promises (scroll down)
+  A promise names any number of queues for one sample, each with 1 to 999
+  copies. It's kept if the sample reaches exactly those queues, with those
+  copies, and meets no loop. Drops don't matter. Otherwise it's broken, and the
+  sheet counts it and marks it BROKEN. The tables and the export end with the
+  promises, and --check and --export exit with 3 if one is broken.
+
+  On the page of promises
+    ↑ ↓, j k          pick a sample
+    PgDn PgUp, J K    scroll its outcomes, its promise and what differs
+    Enter             edit its promise
+    c  x              promise what it does now; remove its promise
+    C                 do as c for every sample that has no promise
+    z  y  Esc         undo; redo; go back to the sheet
+  c and C skip a sample that loops, or brings a queue over 999 copies.
+
+  While editing a promise
+    ↑ ↓, j k          pick a queue
+    digits, ← →       type its copies; make them one fewer or one more
+    x                 take it out of the promise
+    Enter  Esc        make the promise; leave it as it was
+
+  Renaming a queue renames it in every promise, unless one would then have a
+  name twice. Deleting a queue leaves its name there, and that gets 0 copies
+  until a queue takes it. Removing a sample or its publisher removes its
+  promise.
   """
 
 table Direction | key: Key | letter: Char | capital: Char | x: Int | y: Int {

@@ -529,6 +529,20 @@ test "the help fits a standard screen" {
   expect not screen.contains("…")
 }
 
+test "the help goes on to explain promises" {
+  var editor = Editor(shop())
+  expect editor.press("?").contains("Promises (scroll down)")
+  screens = editor.read_down(page_down)
+  expect screens.contains("On the page of promises") and screens.contains("Renaming a queue")
+  expect not screens.contains("…")
+}
+
+test "the keys for promises fit on one line" {
+  var editor = Editor(shop())
+  expect editor.press("s").ends_with("escape back")
+    and editor.press("\r").ends_with("escape cancel")
+}
+
 test "the keys for the box under the cursor fit on one line" {
   var editor = Editor(shop())
   lines = editor.press("").lines().map(line => Text(line))
