@@ -159,12 +159,31 @@ spec fn follows_rename(before: Node, after: Node, from: Str, to: Str) -> Bool {
   }
 }
 
+fn rename_queue(promise: Promise, from: Str, to: Str) -> Promise {
+  claim is_renamed(promise, result, from, to)
+
+  var renamed = copy promise
+  if renamed.swap_remove(from) is some(copies) { renamed[to] = copies }
+  renamed
+}
+
 fn Node.rename_in_promises(edit self, from: Str, to: Str) {
   claim follows_rename(old self, self, from, to)
 
-  for _, edit promise in @promises {
-    if promise.swap_remove(from) is some(copies) { promise[to] = copies }
+  var renamed = Map<Topic, Promise>()
+  for topic, promise in @promises {
+    invariant every other: Topic {
+      if @promises.get(other) is some(before) and not _rest.has(other) {
+        renamed.get(other) is some(after) and is_renamed(before, after, from, to)
+      } else {
+        not renamed.has(other)
+      }
+    }
+
+    renamed[topic] = rename_queue(promise, from, to)
   }
+
+  @promises = renamed
 }
 
 fn Diagram.has_promise_with_both(self, one: Str, other: Str) -> Bool {
@@ -253,6 +272,53 @@ spec fn same_but_for_promises(before: [Node], after: [Node], node: Size) -> Bool
     and after == before.with_item_at(node, Node { ..before[node], promises: after[node].promises })
 }
 
+spec fn has_valid_names(promise: Promise) -> Bool {
+  every name, _ in promise { name_problem(name) is none }
+}
+
+spec fn can_have(node: Node, promises: Map<Topic, Promise>) -> Bool {
+  node.kind == :publisher
+    and every topic, promise in promises { node.samples.has(topic) and has_valid_names(promise) }
+}
+
+fn check_names(promise: Promise) {
+  claim succeeds == has_valid_names(promise)
+
+  for name, _ in promise {
+    if name_problem(name) is not none { fail BadPromise.bad_name(name) }
+  }
+}
+
+fn Node.check_promises(self, promises: Map<Topic, Promise>) {
+  claim succeeds == can_have(self, promises)
+
+  if @kind != :publisher { fail BadPromise.not_a_publisher }
+  sent = Set.of(@samples)
+  for topic, promise in promises {
+    if not sent.has(topic) { fail BadPromise.not_sent(topic) }
+    check_names(promise)
+  }
+}
+
+fn put_all(edit held: Map<Topic, Promise>, added: Map<Topic, Promise>) {
+  claim every topic: Topic {
+    held.get(topic) == if added.has(topic) { added.get(topic) } else { (old held).get(topic) }
+  }
+
+  for topic, promise in added {
+    invariant every other: Topic {
+      held.get(other)
+        == if added.has(other) and not _rest.has(other) {
+          added.get(other)
+        } else {
+          (old held).get(other)
+        }
+    }
+
+    held[topic] = promise
+  }
+}
+
 // Gives some of a publisher's samples these promises, in place of any that they have.
 pub fn Diagram.add_promises(edit self, node: Size, promises: Map<Topic, Promise>) {
   require node < @nodes.size
@@ -268,21 +334,10 @@ pub fn Diagram.add_promises(edit self, node: Size, promises: Map<Topic, Promise>
       }
   }
 
-  claim succeeds
-    == (before.kind == :publisher and every topic, promise in promises {
-      before.samples.has(topic) and every name, _ in promise { name_problem(name) is none }
-    })
+  claim succeeds == can_have(before, promises)
 
-  if @nodes[node].kind != :publisher { fail BadPromise.not_a_publisher }
-  sent = Set.of(@nodes[node].samples)
-  for topic, promise in promises {
-    if not sent.has(topic) { fail BadPromise.not_sent(topic) }
-    for name, _ in promise {
-      if name_problem(name) is not none { fail BadPromise.bad_name(name) }
-    }
-  }
-
-  for topic, promise in promises { @nodes[node].promises[topic] = promise }
+  @nodes[node].check_promises(promises)
+  put_all(edit @nodes[node].promises, promises)
 }
 
 pub fn Diagram.remove_promise(edit self, node: Size, topic: Topic) {

@@ -48,7 +48,7 @@ pub fn show(edit app: App, picked: Size) {
               text: "{if at == picked { "▸" } else { " " }} {standing.text.pad_end(10)}  ",
               style: standing.style,
             },
-            Run { text: sheet.sample_name(at), style: Style {} },
+            Run { text: sheet.sample_name(sheet.traces[at].sample), style: Style {} },
           ],
           wraps: false,
         )
@@ -77,7 +77,9 @@ fn details(sheet: Sheet, picked: Size) {
 }
 
 fn detail_lines(sheet: Sheet, picked: Size) -> List<Run> {
-  var lines: List<Run> = [Run { text: sheet.sample_name(picked), style: heading_style }]
+  var lines: List<Run> = [
+    Run { text: sheet.sample_name(sheet.traces[picked].sample), style: heading_style },
+  ]
   verdict = sheet.verdicts[picked]
   if verdict is some(judged) and not judged.is_kept() {
     lines += section("What differs", judged.differences()
@@ -108,7 +110,7 @@ fn section(heading: Str, lines: [Run]) -> List<Run> {
 // Shows the copies that the draft promises to each name, beside those that it gets.
 pub fn show_draft(edit app: App, picked: Size, draft: Draft) {
   sheet = copy app.sheet
-  ui.label("The promise for {sheet.sample_name(picked)}", style: heading_style)
+  ui.label("The promise for {sheet.sample_name(sheet.traces[picked].sample)}", style: heading_style)
   names = draft.names.value
   if names.is_empty() {
     ui.text("There's no queue yet, so all that you can promise is that it reaches none.")

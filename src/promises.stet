@@ -1,6 +1,6 @@
 // Compares where a sample goes with what was promised for it.
 import ./copies { Copies }
-import ./diagram { Count, Diagram, Promise, max_promised }
+import ./diagram { Count, Diagram, Node, Promise }
 import ./topics { Topic }
 import ./traces { Sample, Trace, is_traced, trace_all }
 
@@ -40,20 +40,83 @@ pub Row is Shown {
   fn text(self) -> Text { "{@queue} promised {@promised}, gets {@gets}" }
 }
 
+// The map has these queues' names with the copies that they get, and nothing else.
+spec fn lists_queues(
+  arrived: Map<Text, Copies>,
+  diagram: Diagram,
+  trace: Trace,
+  queues: [Size],
+) -> Bool {
+  (every at, node in diagram.nodes {
+    arrived.get(node.name) == if queues.has(at) { trace.copies.get(at) } else { none }
+  })
+    and every name, _ in arrived {
+      any node in diagram.nodes { node.name == name }
+    }
+}
+
 // Returns the copies that get to each queue that the sample reaches.
 pub fn arrivals(diagram: Diagram, trace: Trace) -> Map<Text, Copies> {
-  var arrivals = Map<Text, Copies>()
-  for queue in trace.deliveries { arrivals[diagram.nodes[queue].name] = trace.copies[queue] }
-  arrivals
+  claim lists_queues(result, diagram, trace, trace.deliveries)
+
+  var arrived = Map<Text, Copies>()
+  for done, queue in trace.deliveries {
+    invariant lists_queues(arrived, diagram, trace, trace.deliveries[..done])
+
+    arrived[diagram.nodes[queue].name] = trace.copies[queue]
+  }
+
+  arrived
+}
+
+// Each name got just the copies that it's promised, and no other name got any.
+spec fn agrees(promise: Promise, arrived: Map<Text, Copies>) -> Bool {
+  every name: Text { gets_what_is_promised(promise, arrived, name) }
+}
+
+spec fn gets_what_is_promised(promise: Promise, arrived: Map<Text, Copies>, name: Str) -> Bool {
+  match arrived.get(name) {
+    some(:exactly(count)) => count.value()
+      == if promise.get(name) is some(promised) { promised } else { 0 }
+    some(:endless) => false
+    none => not promise.has(name)
+  }
+}
+
+// Comparing by name comes to the same as comparing at each queue.
+proof fn names_stand_for_queues(
+  diagram: Diagram,
+  trace: Trace,
+  promise: Promise,
+  arrived: Map<Text, Copies>,
+) {
+  require is_traced(diagram, trace), lists_queues(arrived, diagram, trace, trace.deliveries)
+
+  claim keeps(diagram, trace, promise) == (trace.walk.loops.is_empty() and agrees(promise, arrived))
+
+  prove every at, node in diagram.nodes {
+    if node.kind == :queue {
+      gets_its_share(diagram, trace, promise, at)
+        == gets_what_is_promised(promise, arrived, node.name)
+    } else {
+      not arrived.has(node.name)
+    }
+  }
+}
+
+fn queue_row(promise: Promise, arrived: Map<Text, Copies>, queue: Str) -> Row {
+  claim result.is_ok() == gets_what_is_promised(promise, arrived, queue)
+
+  Row { queue, promised: promise.get(queue) else 0, gets: arrived.get(queue) else Copies.of(0) }
 }
 
 // Returns a row for each name that's promised or reached, in code point order.
 fn queue_rows(promise: Promise, arrived: Map<Text, Copies>) -> List<Row> {
-  Set.of(promise.keys() + arrived.keys()).keys().sorted().map(queue => Row {
-    queue,
-    promised: promise.get(queue) else 0,
-    gets: arrived.get(queue) else Copies.of(0),
-  })
+  claim result.all(row => row.is_ok()) == agrees(promise, arrived)
+
+  names = Set.of(promise.keys() + arrived.keys()).keys().sorted()
+  prove every name: Text { names.has(name) == (promise.has(name) or arrived.has(name)) }
+  names.map(name => queue_row(promise, arrived, name))
 }
 
 // How one promise has fared.
@@ -64,7 +127,14 @@ pub fn Verdict.is_kept(self) -> Bool { @rows.all(row => row.is_ok()) }
 fn compare(diagram: Diagram, trace: Trace, promise: Promise) -> Verdict {
   claim if is_traced(diagram, trace) { result.is_kept() == keeps(diagram, trace, promise) }
 
-  var rows = queue_rows(promise, arrivals(diagram, trace))
+  arrived = arrivals(diagram, trace)
+  prove if is_traced(diagram, trace) {
+    keeps(diagram, trace, promise) == (trace.walk.loops.is_empty() and agrees(promise, arrived))
+  } by {
+    names_stand_for_queues(diagram, trace, promise, arrived)
+  }
+
+  var rows = queue_rows(promise, arrived)
   if not trace.walk.loops.is_empty() {
     rows.push(Row { queue: "(a loop)", promised: 0, gets: :endless })
   } else if rows.is_empty() {
@@ -128,20 +198,35 @@ pub table Obstacle | message: Str {
   too_many_copies  | "brings a queue over 999 copies"
 }
 
+spec fn can_be_promised(trace: Trace) -> Bool {
+  trace.walk.loops.is_empty() and every queue in trace.deliveries {
+    trace.copies.get(queue) is some(copies) and not copies.is_at_least(1000)
+  }
+}
+
 // Returns the promise that says what the sample does now.
 pub fn as_it_goes(diagram: Diagram, trace: Trace) -> Promise {
   claim if succeeds and is_traced(diagram, trace) { keeps(diagram, trace, result) }
-  claim fails
-    == (trace.walk.loops.size > 0 or any queue in trace.deliveries {
-      trace.copies.get(queue) is some(copies) and copies.is_at_least(max_promised + 1)
-    })
+  claim if is_traced(diagram, trace) { succeeds == can_be_promised(trace) }
 
   if not trace.walk.loops.is_empty() { fail Obstacle.loops }
 
   var promise = Promise()
-  for queue in trace.deliveries {
-    promise[diagram.nodes[queue].name] =
-      as_count(trace.copies[queue]) else fail Obstacle.too_many_copies
+  arrived = arrivals(diagram, trace)
+  for name, copies in arrived {
+    invariant every other: Text {
+      if _rest.has(other) {
+        not promise.has(other)
+      } else {
+        gets_what_is_promised(promise, arrived, other)
+      }
+    }
+
+    promise[name] = as_count(copies) else fail Obstacle.too_many_copies
+  }
+
+  prove if is_traced(diagram, trace) { keeps(diagram, trace, promise) } by {
+    names_stand_for_queues(diagram, trace, promise, arrived)
   }
 
   promise
@@ -152,15 +237,40 @@ fn as_count(copies: Copies) -> Count? {
   Count.of(try count.to_u64())
 }
 
+// Each box still has every promise that it had.
+spec fn has_promises_of(before: [Node], after: [Node]) -> Bool {
+  after.size == before.size and every at, node in before {
+    every topic, promise in node.promises { after[at].promises.get(topic) == some(promise) }
+  }
+}
+
+spec fn are_all_new(made: Map<Size, Map<Topic, Promise>>, nodes: [Node]) -> Bool {
+  every publisher, promises in made {
+    nodes.get(publisher) is some(node)
+      and every topic, _ in promises { not node.promises.has(topic) }
+  }
+}
+
 // Promises what it does now for each of these samples that has no promise, and can be given one.
 pub fn promise_the_rest(edit diagram: Diagram, traces: [Trace]) {
+  // **Nothing is replaced.** So this can't hide a broken promise.
+  claim diagram.arrows == (old diagram).arrows
+    and has_promises_of((old diagram).nodes, diagram.nodes)
+
   // Each publisher's are added together, since that reads all of its samples.
   var made = Map<Size, Map<Topic, Promise>>()
   for trace in traces {
+    invariant are_all_new(made, diagram.nodes)
+
     if promise_for(diagram, trace.sample) is not none { continue }
     promise = as_it_goes(diagram, trace) catch _ { continue }
     made.get_or_insert(trace.sample.publisher, Map())[trace.sample.topic] = promise
   }
 
-  for publisher, promises in made { diagram.add_promises(publisher, promises) }
+  for publisher, promises in made {
+    invariant diagram.arrows == (old diagram).arrows
+      and has_promises_of((old diagram).nodes, diagram.nodes)
+
+    diagram.add_promises(publisher, promises)
+  }
 }

@@ -35,7 +35,7 @@ pub fn sample_list(app: App) {
   first = max(min((lit else 0) - list_height / 2, count - list_height), 0)
   end = min(first + list_height, count)
   shown = sheet.traces[first..end]
-  names = List.filled_by(shown.size, row => sheet.sample_name(first + row))
+  names = shown.map(trace => sheet.sample_name(trace.sample))
   outcomes = shown.map(trace => report.fates(sheet.diagram, trace)
     .map(fate => { fate_run(fate, indent: "  ") }))
 
@@ -52,7 +52,7 @@ pub fn sample_list(app: App) {
       }
 
       margin = Run {
-        text: if sheet.broken.has(first + row) { mark } else { " ".repeat(mark.size) },
+        text: if sheet.broken.any(at => at == first + row) { mark } else { " ".repeat(mark.size) },
         style: broken_style,
       }
 

@@ -2,7 +2,7 @@
 import ./diagram { Diagram }
 import ./layout { Layout }
 import ./promises { Verdict, breaks_its_promise }
-import ./traces { Trace, trace_all }
+import ./traces { Sample, Trace, trace_all }
 
 pub type Sheet {
   pub readonly diagram: Diagram,
@@ -34,8 +34,7 @@ pub fn Sheet.new(diagram: Diagram) -> Sheet {
   Sheet { diagram, layout: Layout.new(diagram), traces, verdicts, broken }
 }
 
-// Returns "publisher: topic" for one of the traces.
-pub fn Sheet.sample_name(self, at: Size) -> Text {
-  sample = @traces[at].sample
+// Returns "publisher: topic".
+pub fn Sheet.sample_name(self, sample: Sample) -> Text {
   "{@diagram.nodes[sample.publisher].name}: {sample.topic}"
 }
