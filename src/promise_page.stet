@@ -3,10 +3,11 @@ import unicode
 import extra/term_ui as ui
 import extra/tui { Run, Style }
 import ./app { App }
+import ./diagram { Promise }
 import ./draft { Draft }
 import ./promises { Verdict }
 import ./report
-import ./results
+import ./results { broken_style }
 import ./sheet { Sheet }
 
 const max_list_height = 8
@@ -14,7 +15,7 @@ const heading_style = Style { bold: true }
 
 table Standing | text: Str    | style: Style {
   kept         | "kept"       | Style { color: :green }
-  broken       | "BROKEN"     | results.broken_style
+  broken       | "BROKEN"     | broken_style
   unpromised   | "no promise" | Style { dim: true }
 }
 
@@ -32,33 +33,24 @@ pub fn show(edit app: App, picked: Size) {
 
   results.rule(promises.summary(sheet.verdicts))
   ui.with_size((_, rows) => {
-    height = min(sheet.traces.size, min(rows.ceil_div(3), max_list_height))
+    count = sheet.traces.size
+    height = min(count, min(rows.ceil_div(3), max_list_height))
     scroll_keys(max(rows - height - 2, 1))
-    chosen = ui.list(
-      "samples",
-      sheet.traces.size,
-      picked,
-      takes_focus: false,
-      height: :fixed(height),
-      at => {
-        standing = Standing.of(sheet.verdicts[at])
-        ui.styled_text(
-          [
-            Run {
-              text: "{if at == picked { "▸" } else { " " }} {standing.text.pad_end(10)}  ",
-              style: standing.style,
-            },
-            Run { text: sheet.sample_name(sheet.traces[at].sample), style: Style {} },
-          ],
-          wraps: false,
-        )
-      },
-    )
+    chosen = ui.list("samples", count, picked, takes_focus: false, height: :fixed(height), at => {
+      sample_row(sheet.value, at, at == picked)
+    })
 
     if chosen != picked { app.pick_sample(chosen) }
     ui.separator()
     details(sheet.value, picked)
   })
+}
+
+fn sample_row(sheet: Sheet, at: Size, is_picked: Bool) {
+  standing = Standing.of(sheet.verdicts[at])
+  marker = if is_picked { "▸" } else { " " }
+  mark = Run { text: "{marker} {standing.text.pad_end(10)}  ", style: standing.style }
+  ui.styled_text([mark, plain(sheet.sample_name(sheet.traces[at].sample))], wraps: false)
 }
 
 // These come before the list, which would otherwise take them.
@@ -76,35 +68,34 @@ fn details(sheet: Sheet, picked: Size) {
   })
 }
 
+// What differs comes first, so that it's seen without scrolling.
 fn detail_lines(sheet: Sheet, picked: Size) -> List<Run> {
-  var lines: List<Run> = [
-    Run { text: sheet.sample_name(sheet.traces[picked].sample), style: heading_style },
-  ]
-  verdict = sheet.verdicts[picked]
-  if verdict is some(judged) and not judged.is_kept() {
-    lines += section("What differs", judged.differences()
-      .map(row => Run { text: "{row}", style: results.broken_style }))
+  trace = sheet.traces[picked]
+  var lines: List<Run> = [Run { text: sheet.sample_name(trace.sample), style: heading_style }]
+  if sheet.verdicts[picked] is some(verdict) and not verdict.is_kept() {
+    differences = verdict.differences().map(row => Run { text: "{row}", style: broken_style })
+    lines += section("What differs", differences)
   }
 
-  trace = sheet.traces[picked]
-  lines += section(
-    "Outcomes",
-    report.fates(sheet.diagram, trace).map(fate => results.fate_run(fate)),
-  )
+  outcomes = report.fates(sheet.diagram, trace).map(fate => results.fate_run(fate))
+  lines += section("Outcomes", outcomes)
   if promises.promise_for(sheet.diagram, trace.sample) is some(promise) {
-    var shares = promise.keys()
-      .sorted()
-      .map(queue => { "{promise[queue].with_noun("copy", "copies")} to {queue}" })
-
-    if shares.is_empty() { shares.push("no copy to any queue") }
-    lines += section("Promise", shares.map(text => Run { text, style: Style {} }))
+    lines += section("Promise", promise_lines(promise))
   }
 
   lines
 }
 
+fn promise_lines(promise: Promise) -> List<Run> {
+  if promise.is_empty() { return [plain("no copy to any queue")] }
+  queues = promise.keys().sorted()
+  queues.map(queue => plain("{promise[queue].with_noun("copy", "copies")} to {queue}"))
+}
+
+fn plain(text: Str) -> Run { Run { text, style: Style {} } }
+
 fn section(heading: Str, lines: [Run]) -> List<Run> {
-  [Run { text: "", style: Style {} }, Run { text: heading, style: heading_style }] + lines
+  [plain(""), Run { text: heading, style: heading_style }] + lines
 }
 
 // Shows the copies that the draft promises to each name, beside those that it gets.

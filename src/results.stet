@@ -36,8 +36,9 @@ pub fn sample_list(app: App) {
   end = min(first + list_height, count)
   shown = sheet.traces[first..end]
   names = shown.map(trace => sheet.sample_name(trace.sample))
-  outcomes = shown.map(trace => report.fates(sheet.diagram, trace)
-    .map(fate => { fate_run(fate, indent: "  ") }))
+  outcomes = shown.map(trace => {
+    report.fates(sheet.diagram, trace).map(fate => fate_run(fate, indent: "  "))
+  })
 
   rule(report.summary(sheet.traces))
   ui.with_size(height: :fixed(shown.size), (columns, _) => {
