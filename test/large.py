@@ -14,12 +14,13 @@ def arrow(source, target, label):
     return {"from": source, "to": target, "label": label}
 
 
-def export(name, boxes, arrows):
+def export(name, boxes, arrows, broken_rows=0):
     """Returns the words of each line of the document."""
     with open(f"{name}.json", "w") as file:
         json.dump({"boxes": boxes, "arrows": arrows}, file)
     start = time.monotonic()
-    subprocess.run([os.environ["PROGRAM"], f"{name}.json", "--export"], check=True, timeout=120)
+    done = subprocess.run([os.environ["PROGRAM"], f"{name}.json", "--export"], stderr=subprocess.PIPE, timeout=120)
+    assert (done.returncode, done.stderr.count(b"\n")) == (3 if broken_rows else 0, broken_rows), done.stderr[:500]
     print(f"{name}: {time.monotonic() - start:.2f} s")
     with open(f"{name}.routing.txt", encoding="utf-8") as file:
         return [line.split() for line in file]
@@ -46,3 +47,9 @@ boxes = [box("p", "publisher", 0, 0, samples=[f"t.{n}" for n in range(1000)]), b
 boxes += [box(f"q{n}", "queue", 2, n) for n in range(1000)]
 arrows = [arrow("p", "r", "*.*")] + [arrow("r", f"q{n}", f"t.{n}") for n in range(1000)]
 assert ["q999", "t.999", "p", "1"] in export("fan", boxes, arrows)
+
+# Each of 100,000 samples has a promise, and half of those are broken.
+promises = {f"t.{n}": {"q": 1 + n % 2} for n in range(100_000)}
+boxes = [box("p", "publisher", 0, 0, samples=list(promises), promises=promises), box("q", "queue", 1, 0)]
+lines = export("promised", boxes, [arrow("p", "q", "t.*")], broken_rows=50_000)
+assert lines[-1] == "100000 promises: 50000 kept, 50000 broken".split()
