@@ -58,6 +58,8 @@ None.
   isn't a publisher can't have `"promises"`, even an empty one.
 - With status 3, standard error has only the broken rows, even if the export is out of step too. A
   loop's line ends `(a loop) promised 0, gets endless`.
+- Counts of promises are plain digits, as in "1000 promises", though the summary of samples has
+  "1,000 samples".
 - The page of promises opens at the lit sample, or else the first. `n` looks on from the lit sample.
 
 The owner has settled these:

@@ -49,7 +49,7 @@ fn App.change_samples<E>(edit self, apply: fn(edit Diagram) fails E) {
   @change(apply)
   removed = before - @sheet.diagram.promise_count()
   if removed > 0 {
-    @inform("{removed.with_noun("promise was", "promises were")} removed")
+    @inform("{promises.counted(removed)} {if removed == 1 { "was" } else { "were" }} removed")
   }
 }
 

@@ -167,11 +167,16 @@ pub fn judge(diagram: Diagram, trace: Trace) -> Verdict? {
   compare(diagram, trace, try promise_for(diagram, trace.sample))
 }
 
+// `with_noun` would put commas in this number, and the others in its line have none.
+pub fn counted(count: Int) -> Text {
+  if count == 1 { "1 promise" } else { "{count} promises" }
+}
+
 // Returns a line such as "4 promises: 3 kept, 1 broken".
 pub fn summary(verdicts: [Verdict?]) -> Text {
   kept = verdicts.count(each => each is some(verdict) and verdict.is_kept())
   broken = verdicts.count(each => each is some(verdict) and not verdict.is_kept())
-  "{(kept + broken).with_noun("promise", "promises")}: {kept} kept, {broken} broken"
+  "{counted(kept + broken)}: {kept} kept, {broken} broken"
 }
 
 // Returns a line for each BROKEN row.

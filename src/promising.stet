@@ -42,7 +42,7 @@ pub fn App.promise_the_rest(edit self, picked: Size) {
   made = @sheet.diagram.promise_count() - before.diagram.promise_count()
   skipped = @sheet.verdicts.count(verdict => verdict is none)
   reason: Text = if skipped > 0 { " (for a loop, or over {max_promised} copies)" } else { "" }
-  @inform("{made.with_noun("promise", "promises")} made, {skipped} skipped{reason}")
+  @inform("{promises.counted(made)} made, {skipped} skipped{reason}")
 }
 
 pub fn App.start_draft(edit self, picked: Size) {

@@ -4,6 +4,7 @@ import extra/term_ui as ui
 import extra/tui { Run, Style }
 import ./app { App }
 import ./flight { outcome_style }
+import ./promises
 import ./report { Fate, name_in_line }
 import ./sheet { Sheet }
 
@@ -13,7 +14,7 @@ pub const broken_style = Style { color: :red, bold: true }
 // This has a row to itself, so that no long name or message can hide it.
 pub fn broken_count(sheet: Sheet) {
   if sheet.broken.is_empty() { return }
-  count = sheet.broken.size.with_noun("promise", "promises")
+  count = promises.counted(sheet.broken.size)
   ui.label("{count} broken (n sends the next, and s shows why)", style: broken_style)
 }
 
