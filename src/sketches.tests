@@ -187,13 +187,14 @@ fn reworded(text: Str, words: Map<Text, Text>) -> Text {
   text.split('.').map(word => Text(words.get(word) else word)).join(".")
 }
 
-// Gives most samples a promise. Those name queues, other boxes and a box that isn't there.
+// Gives some samples a promise, or all or none. Those name queues, other boxes and a missing box.
 pub fn with_promises(take diagram: Diagram, seed: u64) -> Diagram {
   var rng = random.new(seed +% 1), promised = diagram
   nodes = copy promised.nodes
+  share = rng.below(9)
   for at, node in nodes {
     for topic in node.samples {
-      if rng.below(4) == 0 { continue }
+      if rng.below(8) >= share { continue }
       var promise = Promise()
       if rng.below(12) == 0 { promise["gone"] = 1 }
       for box in nodes {
