@@ -13,16 +13,19 @@ None.
    its box to its target, with its whole label.
 6. An edit never leaves an arrow dangling, or pointing at a different box.
 7. My diagram isn't lost, and a file that can't be read, or that someone else has changed, isn't
-   overwritten.
+   overwritten. So `R` never replaces an unsaved diagram until that's in a rescue file.
 8. If the editor gets the chance to finish, and either file can be written, my latest diagram is in
    its own file or in a rescue file.
 9. A rescue never replaces an existing file.
 10. A promise is called kept just when its sample reaches exactly its queues, with its copies, and
     meets no loop. `--check` never exits with 0 while one is broken.
-11. A promise changes only when I change it, rename one of its queues, remove its sample, or undo or
-    redo those.
+11. A promise changes only when I change it, rename one of its queues, remove its sample, undo or
+    redo those, or reload the file.
 12. Promises never change where a sample goes. A diagram without any is saved and exported with no
     mention of them.
+13. After "Reloaded" or "Already up to date", the screen and `e` give the same picture, outcomes and
+    verdicts as a fresh start on that file would.
+14. `R` never changes the diagram's file or the export, and the editor never reloads by itself.
 
 ## Other rules
 - Topics and names are compared exactly, so case matters.
@@ -42,7 +45,12 @@ None.
   or have half of the row. The tables and the export always give topics whole.
 - The export closes up the sheet's empty columns and rows, and replaces the file that it's given,
   unless that's the diagram.
-- `e` exports nothing if another program has changed the diagram's file since it was opened or saved.
+- `e` exports nothing if another program has changed the diagram's file since it was opened, saved
+  or reloaded.
+- `R` doesn't save first, so a change that's still waiting for its save counts as unsaved. It makes
+  no rescue file when it says "Already up to date", or when it can't read a diagram.
+- For `R`, the order of boxes, arrows and samples is part of a diagram. That of promises isn't.
+- `R` leaves a picture that I've scrolled by hand where it is.
 - `--check` ignores the difference between LF and CR LF.
 - A change is saved within a quarter of a second, on the way out, and before Ctrl-Z suspends the
   program. Just looking writes nothing.
