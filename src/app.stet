@@ -31,16 +31,22 @@ pub data App {
   notice: Notice? = none,
   past: List<Version> = [],
   future: List<Version> = [],
-  // These are how the editor asks for its files to be written, and hears of a save that failed.
+  // These are how the editor asks for its files to be used, and hears of a save that failed.
   is_unsaved: Bool = false,
   save_problem: Text? = none,
   wants_export: Bool = false,
+  wants_reload: Bool = false,
 }
 
 pub fn App.new(title: Str, diagram: Diagram) -> App {
   var app = App { title, sheet: Frozen.of(Sheet.new(diagram)) }
   if diagram.nodes.first() is some(node) { app.cursor = node.place }
   app
+}
+
+pub fn App.mark_saved(edit self) {
+  @is_unsaved = false
+  @save_problem = none
 }
 
 // Returns the box under the cursor.

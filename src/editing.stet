@@ -74,6 +74,19 @@ fn same_sample(before: Sheet, was_at: Size, after: Sheet) -> Size? {
   after.traces.find_where(trace => trace.sample == Sample { ..wanted, publisher })
 }
 
+// Shows a diagram that another program wrote, with no history. Unlike an edit, that may have
+// changed anything, so a publisher is only known by its name.
+pub fn App.reload(edit self, diagram: Diagram) {
+  before = replace(edit @sheet, Frozen.of(Sheet.new(diagram)))
+  @past.clear()
+  @future.clear()
+
+  lit = @lit.take() else return
+  Sample { publisher, topic } = before.traces[lit.sample].sample
+  sample = @sheet.find_sample(before.diagram.nodes[publisher].name, topic) else return
+  @lit = Lit { sample, flight: Flight.landed(@sheet.traces[sample]) }
+}
+
 pub fn App.undo(edit self) {
   version = @past.pop() else return @warn("there's nothing to undo")
   @future.push(@go_to(version))

@@ -1,4 +1,5 @@
-// Runs the view on the terminal, and writes the files that it asks for.
+// Runs the view on the terminal, and reads and writes the files that it asks for.
+import io
 import screen_io { ScreenIo }
 import sockets { SignalQueue }
 import tasks
@@ -33,8 +34,34 @@ pub Failure is Shown {
 
 fn save(paths: Paths, edit state: State) {
   state.file.save(paths.diagram, state.app.sheet.diagram)
-  state.app.is_unsaved = false
-  state.app.save_problem = none
+  state.app.mark_saved()
+}
+
+fn reload(paths: Paths, edit state: State) {
+  (file, diagram) = files.reopen(paths.diagram)
+  if diagram == state.app.sheet.diagram {
+    state.app.inform("Already up to date")
+  } else {
+    if state.app.is_unsaved { fail Failure { message: "there are unsaved changes" } }
+    state.app.reload(diagram)
+    state.app.inform("Reloaded")
+  }
+
+  state.file = file
+  state.app.mark_saved()
+}
+
+fn reload_if_asked(paths: Paths, edit state: State) {
+  if not replace(edit state.app.wants_reload, false) { return }
+  reload(paths, edit state) catch e {
+    // A long path would push the reason off the screen.
+    reason: Text = match e {
+      io.Error(unread) => "{unread.reason}"
+      else => "{e}"
+    }
+
+    state.app.warn("Not reloaded: {reason}")
+  }
 }
 
 // Editing goes on after a save fails, and the save is tried again.
@@ -71,6 +98,7 @@ fn run_view(paths: Paths, edit state: State) -> ui.Ending {
   with ScreenIo = WithoutAltEscape {} {
     ui.run(edit state, screen_options, (edit draft, edit provider) => with ui.View = edit provider {
       view.show(edit draft.app)
+      reload_if_asked(paths, edit draft)
       write_files(paths, edit draft)
     })
   }

@@ -8,7 +8,7 @@ import ./saved
 // `name` is the NAME of NAME.json, which a rescue file is named after.
 pub data Paths { diagram: Path, document: Path, name: Text }
 
-pub type Failure = unreadable(reason: Text) | same_file | changed_elsewhere
+pub type Failure = unreadable(reason: Text) | same_file | changed_elsewhere | not_a_file
 
 pub Failure is Shown {
   fn text(self) -> Text {
@@ -16,6 +16,7 @@ pub Failure is Shown {
       :unreadable(reason) => "that file isn't a diagram: {reason}"
       :same_file => "the export would overwrite the diagram"
       :changed_elsewhere => "another program has changed the file"
+      :not_a_file => "a pipe or a device can't be read again"
     }
   }
 }
@@ -33,13 +34,22 @@ pub type OpenFile {
   own_contents: Frozen<List<List<u8>>>,
 }
 
+fn open_existing(path: Path) -> (OpenFile, Diagram) {
+  contents = io.read(path)
+  (OpenFile { own_contents: Frozen.of([contents]) }, decode(contents))
+}
+
 // A file that's missing is an empty diagram, and isn't created until that's changed.
 pub fn open(path: Path) -> (OpenFile, Diagram) {
-  contents = io.read(path) catch io.Error { reason: :missing, .. } {
-    return (OpenFile { own_contents: Frozen.of([]) }, Diagram.new())
+  open_existing(path) catch io.Error { reason: :missing, .. } {
+    (OpenFile { own_contents: Frozen.of([]) }, Diagram.new())
   }
+}
 
-  (OpenFile { own_contents: Frozen.of([contents]) }, decode(contents))
+// Fails if the file is missing, or is a pipe, where a read could wait for ever.
+pub fn reopen(path: Path) -> (OpenFile, Diagram) {
+  if io.stat(path) is some(stat) and stat.kind is not :file | :folder { fail Failure.not_a_file }
+  open_existing(path)
 }
 
 fn OpenFile.check_own(self, found: [u8]) {

@@ -124,6 +124,7 @@ fn browsing_keys(edit app: App) {
   }
 
   if ui.is_pressed(:char('e')) { app.wants_export = true }
+  if ui.is_pressed(:char('R')) { app.wants_reload = true }
   if ui.is_pressed(:char('q')) { ui.quit() }
 }
 

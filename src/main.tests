@@ -12,6 +12,7 @@ import ./diagram { Diagram, Place }
 import ./report
 import ./saved
 import ./sketches { add_promise, promised_shop, shop, sketch }
+import ./topics
 
 fn with_shop(scene: fn()) {
   scenarios.run(main, autostart: false, files: [("shop.json", saved.encode(shop()))], scene)
@@ -704,5 +705,147 @@ test "promises that can't be saved are rescued, without one that's still being e
     press(app, "sC\r5", "Not saved")
     app.signal(:hup)
     expect app.wait_for_exit(10s) == 129 and saved_diagram("shop.rescue.json") == promised_shop()
+  })
+}
+
+// Runs the scene with the editor just opened on d.json, which is a copy of the example.
+fn with_example(scene: fn(HostProcess)) {
+  scenarios.run(main, autostart: false, files: [("d.json", example.utf8_lossy())], () => {
+    scene(open("d.json"))
+  })
+}
+
+fn payed_example() -> Text {
+  example.utf8_lossy().replace("order.*.paid", "order.*.payed")
+}
+
+fn all_files() -> Map<Text, List<u8>> { main_host().edit_disk(disk => copy disk.files) }
+
+fn remove_file(path: Str) {
+  main_host().edit_disk(disk => { _ = disk.files.swap_remove(path) })
+}
+
+test "R shows what another program wrote, and e works again" with scenarios {
+  with_example(app => {
+    write_file("d.json", payed_example())
+    wait(5s)
+    press(app, "e", "Not exported")
+    expect screen(app).contains("order.*.paid")
+
+    press(app, "R", "Reloaded")
+    expect screen(app).contains("shop: order.us.paid   ► unsorted")
+    expect all_files().keys() == ["d.json"]
+
+    press(app, "e", "Exported to")
+    expect read_file("d.routing.txt") is some(text) and text.contains("billing   (no sample)")
+    expect run_command("d.json --check") == CommandResult {}
+    expect quit(app) == 0 and read_file("d.json") == payed_example()
+  })
+}
+
+test "R keeps the lit sample and the cursor's place, and undo starts afresh" with scenarios {
+  with_example(app => {
+    press(app, "   ljj", "retry gets")
+    var theirs = saved.decode(example)
+    theirs.remove_node(5)
+    theirs.set_samples(0, topics.parse_list("signup") + theirs.nodes[0].samples.reversed())
+    write_file("d.json", saved.encode(theirs))
+
+    press(app, "R", "Reloaded")
+    expect screen(app).contains("▸ shop: order.eu        ✗ dropped at orders")
+    expect screen(app).contains("└ dropped ┘")
+    expect screen(app).contains("6 samples: 2 delivered, 1 duplicated, 4 dropped, 0 in a loop")
+
+    press(app, "uspare\r", "spare gets")
+    wait(1s)
+    expect saved_diagram("d.json").node_at(Place { column: 1, row: 2 }) == 5
+    press(app, "zz", "nothing to undo")
+    expect quit(app) == 0 and saved_diagram("d.json") == theirs
+  })
+}
+
+test "R puts out the light of a publisher that's renamed, and judges the file's promises"
+    with scenarios {
+  with_example(app => {
+    press(app, " ", "▸ shop: order.us.paid")
+    var theirs = saved.decode(example)
+    theirs.rename(0, "store")
+    add_promise(edit theirs, "store", "order.eu.paid", "billing 1 europe 1")
+    add_promise(edit theirs, "store", "login", "")
+    write_file("d.json", saved.encode(theirs))
+
+    press(app, "R", "Reloaded")
+    expect not screen(app).contains("▸") and screen(app).contains("1 promise broken")
+    press(app, "n", "▸ store: order.eu.paid")
+  })
+}
+
+test "R keeps undo and redo just when the file holds the same diagram" with scenarios {
+  with_example(app => {
+    press(app, "ll\r\x15invoices\rxz", "invoices gets")
+    wait(1s)
+    one_line = example.utf8_lossy().replace("billing", "invoices").replace("\n", "")
+    write_file("d.json", one_line)
+    press(app, "R", "Already up to date")
+    wait(1s)
+    expect read_file("d.json") == one_line
+
+    press(app, "y", "Add a box here")
+    press(app, "zz", "billing gets")
+    wait(1s)
+    expect read_file("d.json") == example.utf8_lossy() and not screen(app).contains("Not saved")
+
+    press(app, "y", "invoices gets")
+    wait(1s)
+    write_file("d.json", payed_example())
+    press(app, "Rz", "nothing to undo")
+    press(app, "y", "nothing to redo")
+  })
+}
+
+test "R says why it can't reload, and changes nothing" with scenarios {
+  with_example(app => {
+    before = screen(app)
+    write_file("d.json", "<<<<<<< HEAD")
+    press(app, "R", "Not reloaded: that file isn't a diagram: ")
+    press(app, "e", "Not exported")
+
+    main_host().edit_disk(disk => disk.denied = ["d.json"])
+    press(app, "R", "Not reloaded: access is denied")
+    main_host().edit_disk(disk => disk.denied = [])
+
+    remove_file("d.json")
+    press(app, "R", "Not reloaded: no such file")
+    press(app, "h", "shop sends")
+    wait(1s)
+    expect screen(app) == before and all_files().is_empty()
+
+    write_file("d.json", payed_example())
+    press(app, "R", "Reloaded")
+  })
+}
+
+test "R is a letter in a name, and does nothing wherever e does nothing" with scenarios {
+  with_example(app => {
+    write_file("d.json", payed_example())
+    for doing in ["\r", "s", "s\r", "?", "v", "m", "a", "\t"] {
+      app.type_text(doing)
+      wait(1s)
+      before = screen(app)
+      app.type_text("R")
+      wait(1s)
+      expect screen(app) == before.replace("Name: shop", "Name: shopR")
+
+      leave(app, :typed("\x1b\x1b"))
+      expect screen(app).contains("order.*.paid")
+    }
+  })
+}
+
+test "R doesn't drop a change that isn't saved" with scenarios {
+  with_shop(() => {
+    app = open_with_conflict()
+    press(app, "R", "Not reloaded: there are unsaved changes")
+    expect quit(app) == 2 and saved_diagram("shop.rescue.json") == shop_with_queue("audit")
   })
 }

@@ -2,6 +2,7 @@
 import ./diagram { Diagram }
 import ./layout { Layout }
 import ./promises { Verdict, breaks_its_promise }
+import ./topics { Topic }
 import ./traces { Sample, Trace, trace_all }
 
 pub type Sheet {
@@ -37,4 +38,10 @@ pub fn Sheet.new(diagram: Diagram) -> Sheet {
 // Returns "publisher: topic".
 pub fn Sheet.sample_name(self, sample: Sample) -> Text {
   "{@diagram.nodes[sample.publisher].name}: {sample.topic}"
+}
+
+// Returns the position in the traces of the sample that the publisher with this name sends.
+pub fn Sheet.find_sample(self, name: Str, topic: Topic) -> Size? {
+  wanted = Sample { publisher: try @diagram.node_named(name), topic }
+  @traces.find_where(trace => trace.sample == wanted)
 }
