@@ -42,9 +42,17 @@ fn reload(paths: Paths, edit state: State) {
   if diagram == state.app.sheet.diagram {
     state.app.inform("Already up to date")
   } else {
-    if state.app.is_unsaved { fail Failure { message: "there are unsaved changes" } }
+    var message = "Reloaded"
+    if state.app.is_unsaved {
+      path = files.rescue(paths.name, state.app.sheet.diagram) catch e {
+        fail Failure { message: "can't rescue the unsaved diagram: {e.reason}" }
+      }
+
+      message += ". The unsaved diagram is in {path.display()}"
+    }
+
     state.app.reload(diagram)
-    state.app.inform("Reloaded")
+    state.app.inform(message)
   }
 
   state.file = file

@@ -842,10 +842,99 @@ test "R is a letter in a name, and does nothing wherever e does nothing" with sc
   })
 }
 
-test "R doesn't drop a change that isn't saved" with scenarios {
+test "R rescues a diagram that isn't saved, and then saving works again" with scenarios {
+  with_shop(() => {
+    write_file("shop.rescue.json", "an earlier rescue")
+    app = open_with_conflict()
+    press(app, "R", "Reloaded. The unsaved diagram is in ./shop.2.rescue.json")
+    wait(1s)
+    expect not screen(app).contains("Not saved") and read_file("shop.json") == their_shop()
+    expect saved_diagram("shop.2.rescue.json") == shop_with_queue("audit")
+
+    press(app, "ulater\r", "later gets")
+    expect quit(app) == 0 and all_files().size == 3
+    expect read_file("shop.rescue.json") == "an earlier rescue"
+    expect read_file("shop.json")
+      == saved.encode(shop_with_queue("later")).replace("billing", "invoices")
+  })
+}
+
+test "R neither saves nor loses a change that's waiting for its save" with scenarios {
+  on_disk = each(saved.encode(shop()), their_shop())
+  with_shop(() => {
+    app = open("shop.json")
+    write_file("shop.json", on_disk)
+    press(app, "juaudit\rR", "Reloaded. The unsaved diagram is in ./shop.rescue.json")
+    expect quit(app) == 0 and read_file("shop.json") == on_disk
+    expect saved_diagram("shop.rescue.json") == shop_with_queue("audit")
+  })
+}
+
+test "if the file already holds my unsaved diagram, R ends the warning and writes nothing"
+    with scenarios {
   with_shop(() => {
     app = open_with_conflict()
-    press(app, "R", "Not reloaded: there are unsaved changes")
+    write_file("shop.json", saved.encode(shop_with_queue("audit")).replace("\n", ""))
+    before = all_files()
+    press(app, "R", "Already up to date")
+    expect not screen(app).contains("Not saved")
+    expect quit(app) == 0 and all_files() == before
+  })
+}
+
+test "if R is refused, my diagram is still unsaved, and is rescued on the way out" with scenarios {
+  with_shop(() => {
+    app = open_with_conflict()
+    main_host().edit_disk(disk => disk.free_bytes = 0)
+    press(app, "R", "Not reloaded: can't rescue the unsaved diagram: ")
+    main_host().edit_disk(disk => disk.free_bytes = 1 << 30)
+    wait(1s)
+    expect read_file("shop.json") == their_shop()
+
+    write_file("shop.json", "<<<<<<< HEAD")
+    press(app, "R", "Not reloaded: that file isn't a diagram")
+    expect screen(app).contains("Not saved") and all_files().size == 1
+    press(app, "zy", "audit gets")
     expect quit(app) == 2 and saved_diagram("shop.rescue.json") == shop_with_queue("audit")
+  })
+}
+
+test "whatever fails, R leaves their file alone, and only reloads once mine is rescued"
+    with scenarios {
+  with_shop(() => {
+    app = open_with_conflict()
+    simulate(() => {
+      app.type_text("R")
+      wait(200ms)
+    })
+
+    expect read_file("shop.json") == their_shop()
+    if app.terminal_output().contains("invoices") {
+      expect saved_diagram("shop.rescue.json") == shop_with_queue("audit")
+    }
+  })
+}
+
+test "two editors that edit and reload at once end up alike, and neither loses its change"
+    with scenarios {
+  delay = each(0ms, 250ms, 1s)
+  with_shop(() => {
+    apps = [open("shop.json"), open("shop.json")]
+    _ = tasks.map_index(2, at => {
+      apps[at].type_text("jufrom {at}\r")
+      wait(delay)
+      apps[at].type_text("R")
+      wait(1s)
+      at
+    })
+
+    kept = all_files().map((_, contents) => saved.decode(contents))
+    for at, app in apps {
+      expect kept.has(shop_with_queue("from {at}"))
+
+      // The other may have saved just after this one reloaded.
+      press(app, "Re", "Exported to")
+      expect run_command("shop.json --check") == CommandResult {} and quit(app) == 0
+    }
   })
 }
