@@ -87,7 +87,8 @@ fn write_files(paths: Paths, edit state: State) {
 
   if replace(edit state.app.wants_export, false) {
     state.file.export(paths, state.app.sheet.diagram) catch e {
-      return state.app.warn("Not exported: {e}")
+      hint = if e is files.Failure(:changed_elsewhere) { " (R reloads it)" } else { "" }
+      return state.app.warn("Not exported: {e}{hint}")
     }
 
     // The count comes first, since a long path would push it off the screen.

@@ -12,7 +12,7 @@ const help = """
     .  Esc            send the same sample again; put the light out
     v  e              view the delivery tables; export them with the picture
     s  n              open the page of promises; send the next broken sample
-    z  y              undo; redo
+    z  y  R           undo; redo; reload the diagram from its file
     q                 quit (changes are saved as they're made)
   On an empty place
     p  r  u           add a publisher, a router (routing point) or a queue

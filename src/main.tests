@@ -729,7 +729,7 @@ test "R shows what another program wrote, and e works again" with scenarios {
   with_example(app => {
     write_file("d.json", payed_example())
     wait(5s)
-    press(app, "e", "Not exported")
+    press(app, "e", "Not exported: another program has changed the file (R reloads it)")
     expect screen(app).contains("order.*.paid")
 
     press(app, "R", "Reloaded")

@@ -526,7 +526,7 @@ test "the help fits a standard screen" {
   var editor = Editor(shop())
   screen = editor.press("?")
   expect screen.contains("Anywhere on the sheet") and screen.contains("carries everything.")
-  expect not screen.contains("…")
+  expect screen.contains("R           undo; redo; reload") and not screen.contains("…")
 }
 
 test "the help goes on to explain promises" {
