@@ -7,7 +7,7 @@ import terminal
 import unix { SignalKind }
 import extra/term_ui as ui
 import ./alt_escape { WithoutAltEscape }
-import ./app { App }
+import ./app { App, Notice }
 import ./files { OpenFile, Paths }
 import ./promises
 import ./saved
@@ -52,7 +52,7 @@ fn reload(paths: Paths, edit state: State) {
     }
 
     state.app.reload(diagram)
-    state.app.inform(message)
+    state.app.notice = Notice { text: message, wraps: true }
   }
 
   state.file = file
@@ -62,13 +62,13 @@ fn reload(paths: Paths, edit state: State) {
 fn reload_if_asked(paths: Paths, edit state: State) {
   if not replace(edit state.app.wants_reload, false) { return }
   reload(paths, edit state) catch e {
-    // A long path would push the reason off the screen.
+    // The path is left out, since it's the diagram's own.
     reason: Text = match e {
       io.Error(unread) => "{unread.reason}"
       else => "{e}"
     }
 
-    state.app.warn("Not reloaded: {reason}")
+    state.app.notice = Notice { text: "Not reloaded: {reason}", is_problem: true, wraps: true }
   }
 }
 

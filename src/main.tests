@@ -938,3 +938,18 @@ test "two editors that edit and reload at once end up alike, and neither loses i
     }
   })
 }
+
+test "R's messages wrap, so that a mistake's place and a rescue file's name are whole"
+    with scenarios {
+  with_shop(() => {
+    name = "the-routing-of-orders-and-refunds-in-europe"
+    app = open("{name}.json")
+    write_file("{name}.json", their_shop().replace(`"arrows"`, "<<<<<<< HEAD"))
+    press(app, "uaudit\rR", "Not reloaded")
+    reason = run_command("{name}.json --check").stderr.trim_prefix("routemap: ").trim()
+    expect reason.size > 80 and screen(app).replace("\n", " ").contains(reason)
+
+    write_file("{name}.json", their_shop())
+    press(app, "R", "./{name}.rescue.json")
+  })
+}

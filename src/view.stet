@@ -8,6 +8,7 @@ import ./promise_page
 import ./results
 
 const hop_time = 250ms
+const max_notice_rows = 4
 const prompt_style = Style { color: :cyan, bold: true }
 
 // This runs again after every key or timer, so it changes the diagram only inside a handler.
@@ -52,7 +53,12 @@ fn title_bar(app: App) {
 
 fn status_line(edit app: App) {
   if app.notice is some(notice) {
-    ui.label(notice.text, style: Style { color: if notice.is_problem { :red } else { :green } })
+    style = Style { color: if notice.is_problem { :red } else { :green } }
+    if notice.wraps {
+      ui.column(height: :at_most(max_notice_rows), () => ui.text(notice.text, style: style))
+    } else {
+      ui.label(notice.text, style: style)
+    }
   }
 
   match app.mode {
