@@ -49,6 +49,7 @@ None.
   or reloaded.
 - `R` doesn't save first, so a change that's still waiting for its save counts as unsaved. It makes
   no rescue file when it says "Already up to date", or when it can't read a diagram.
+- `R`'s rescue file never takes the export's name, where `e` would replace it.
 - For `R`, the order of boxes, arrows and samples is part of a diagram. That of promises isn't.
 - `R` leaves a picture that I've scrolled by hand where it is.
 - `--check` ignores the difference between LF and CR LF.

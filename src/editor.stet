@@ -44,7 +44,7 @@ fn reload(paths: Paths, edit state: State) {
   } else {
     var message = "Reloaded"
     if state.app.is_unsaved {
-      path = files.rescue(paths.name, state.app.sheet.diagram) catch e {
+      path = files.rescue(paths.name, state.app.sheet.diagram, reserved: paths.document) catch e {
         fail Failure { message: "can't rescue the unsaved diagram: {e.reason}" }
       }
 

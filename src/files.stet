@@ -70,23 +70,32 @@ pub fn OpenFile.save(edit self, path: Path, diagram: Diagram) {
   @own_contents = Frozen.of([contents])
 }
 
-// Writes the diagram to the first free rescue file in the working folder, and returns its path.
-pub fn rescue(name: Str, diagram: Diagram) -> Path {
+// Writes the diagram to the first free rescue file in the working folder, and returns its path. The
+// name that `reserved` ends with isn't free, though there may be no such file yet.
+pub fn rescue(name: Str, diagram: Diagram, reserved: Path? = none) -> Path {
   // **A rescue replaces nothing.** It only saves under a name that's free.
   claim never uses files except [io.save_new]
 
   contents = saved.encode(diagram)
-  var path: Path = "./{name}.rescue.json", number = 1
+  var number = 0
   loop {
+    number += 1
+    path: Path = if number == 1 { "./{name}.rescue.json" } else { "./{name}.{number}.rescue.json" }
+    if reserved is some(other) and file_name(other) == file_name(path) { continue }
+
     // A name is busy while another editor is taking it.
     io.save_new(path, contents, wait: 0s) catch io.Error { reason: :exists | :busy, .. } {
-      number += 1
-      path = "./{name}.{number}.rescue.json"
       continue
     }
 
     return path
   }
+}
+
+fn file_name(path: Path) -> Text {
+  shown = path.display()
+  (before_slash, after_slash) = shown.cut_last('/')
+  after_slash else before_slash
 }
 
 // A new diagram has no file yet, and only `is_within` can compare paths that lead to nothing. But

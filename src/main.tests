@@ -953,3 +953,14 @@ test "R's messages wrap, so that a mistake's place and a rescue file's name are 
     press(app, "R", "./{name}.rescue.json")
   })
 }
+
+test "R doesn't rescue my diagram to where e would replace it" with scenarios {
+  with_shop(() => {
+    app = open("shop.json --out shop.rescue.json")
+    write_file("shop.json", their_shop())
+    press(app, "juaudit\rR", "Reloaded")
+    expect read_file("shop.rescue.json") is none
+    press(app, "e", "Exported to")
+    expect saved_diagram("shop.2.rescue.json") == shop_with_queue("audit")
+  })
+}
