@@ -11,7 +11,7 @@ import server/scenarios {
 import ./diagram { Diagram, Place }
 import ./report
 import ./saved
-import ./sketches { add_promise, promised_shop, shop, sketch }
+import ./sketches { add_promise, promised_shop, shop, sketch, tangle, with_promises }
 import ./topics
 
 fn with_shop(scene: fn()) {
@@ -962,5 +962,37 @@ test "R doesn't rescue my diagram to where e would replace it" with scenarios {
     expect read_file("shop.rescue.json") is none
     press(app, "e", "Exported to")
     expect saved_diagram("shop.2.rescue.json") == shop_with_queue("audit")
+  })
+}
+
+test "after R, the sheet, the pages and the export are those of a fresh start" (seed: u64)
+    with scenarios {
+  set_time_limit(120s)
+  with_shop(() => {
+    var rng = random.new(seed)
+    mine = with_promises(tangle(seed, 8), seed)
+    theirs = if rng.below(4) == 0 { mine } else { with_promises(tangle(~seed, 8), seed) }
+    write_file("d.json", saved.encode(mine))
+    app = open("d.json")
+    for _ in 0..rng.below(3) { app.type_text(some_edits[rng.below(some_edits.size)]) }
+    leave(app, :typed("\x1b "))
+    wait(Duration.from_ms(rng.below(400)))
+
+    by_hand = saved.encode(theirs).replace("\n", " ")
+    write_file("d.json", by_hand)
+    app.type_text("R")
+    wait(1s)
+    expect read_file("d.json") == by_hand and read_file("d.routing.txt") is none
+    press(app, "e", "Exported to")
+    expect read_file("d.routing.txt") == report.document(theirs)
+
+    // The first keys put out the light, and take both cursors and viewports to the corner.
+    fresh = open("d.json")
+    for keys in ["\x1b{"hk".repeat(6)}{"HK".repeat(6)}", "v", "\x1bs"] {
+      leave(app, :typed(keys))
+      leave(fresh, :typed(keys))
+      wait(1s)
+      expect screen(app) == screen(fresh)
+    }
   })
 }

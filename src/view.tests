@@ -869,3 +869,31 @@ test "a key on the page changes just the picked promise, or with C those that ar
     expect all_promises(editor.diagram()) == has
   }
 }
+
+test "a reload keeps the cursor, and the light just if a publisher of that name sends the topic" (
+  seed: u64,
+) {
+  var rng = random.new(seed), editor = Editor(tangle(seed, 16), (60, 12))
+  _ = editor.press("{"[".repeat(1 + rng.below(12))}{"lj".repeat(rng.below(3))}")
+  (publisher, topic) = editor.lit_sample() else panic("nothing is lit")
+  cursor = editor.app.cursor
+
+  // A publisher may be renamed in its place, where an edit would keep its light on.
+  var theirs = tangle(if rng.below(2) == 0 { seed } else { ~seed }, 16)
+  for at, node in copy theirs.nodes {
+    if rng.below(4) == 0 { theirs.rename(at, "renamed {at}") }
+    if node.kind is :publisher {
+      theirs.set_samples(at, node.samples[rng.below(3)..].reversed())
+    }
+  }
+
+  editor.app.reload(theirs)
+  is_sent = theirs.nodes.any(node => node.name == publisher and node.samples.has(topic))
+  expect editor.lit_sample() == if is_sent { some((publisher, topic)) } else { none }
+  expect editor.press("").contains("▸") == is_sent and editor.app.cursor == cursor
+
+  // Its path is what sending it again would light.
+  lit = copy editor.app.lit
+  if is_sent { _ = editor.send(".") }
+  expect editor.app.lit == lit
+}
