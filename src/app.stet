@@ -8,8 +8,8 @@ import ./diagram {
 import ./draft { Draft, TooMany }
 import ./flight { Flight }
 import ./promises
-import ./sheet { Sheet }
-import ./topics
+import ./sheet { Sheet, is_sample, sends }
+import ./topics { Topic }
 import ./traces { Sample }
 import ./viewport { Viewport }
 

@@ -74,9 +74,21 @@ fn same_sample(before: Sheet, was_at: Size, after: Sheet) -> Size? {
   after.traces.find_where(trace => trace.sample == Sample { ..wanted, publisher })
 }
 
+spec fn is_lit(app: App, name: Str, topic: Topic) -> Bool {
+  app.lit is some(lit) and is_sample(app.sheet.value, lit.sample, name, topic)
+}
+
 // Shows a diagram that another program wrote, with no history. Unlike an edit, that may have
 // changed anything, so a publisher is only known by its name.
 pub fn App.reload(edit self, diagram: Diagram) {
+  claim @sheet.diagram == diagram and @cursor == old @cursor
+  claim @past.is_empty() and @future.is_empty()
+  claim every name: Text {
+    every topic: Topic {
+      is_lit(self, name, topic) == (is_lit(old self, name, topic) and sends(diagram, name, topic))
+    }
+  }
+
   before = replace(edit @sheet, Frozen.of(Sheet.new(diagram)))
   @past.clear()
   @future.clear()

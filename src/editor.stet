@@ -38,6 +38,24 @@ fn save(paths: Paths, edit state: State) {
 }
 
 fn reload(paths: Paths, edit state: State) {
+  // **No file is replaced or removed.**
+  claim never uses files except [files.read, io.save_new]
+  claim if fails { identical(state, old state) }
+  claim if succeeds {
+    last files.reopen(path) returned opened
+      and identical(path, paths.diagram)
+      and state.app.sheet.diagram == opened.1
+  }
+
+  // Nothing is left for the next save to write over what was just read.
+  claim if succeeds { not state.app.is_unsaved and state.app.save_problem is none }
+
+  // **No work is lost.** An unsaved diagram is still on the screen, or has been rescued.
+  spec mine = (old state).app.sheet.diagram
+  claim if (old state).app.is_unsaved and state.app.sheet.diagram != mine {
+    last files.rescue(_, rescued, _) returned _ and rescued == mine
+  }
+
   (file, diagram) = files.reopen(paths.diagram)
   if diagram == state.app.sheet.diagram {
     state.app.inform("Already up to date")

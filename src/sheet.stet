@@ -23,6 +23,14 @@ pub type Sheet {
   claim every at: Size {
     @broken.has(at) == (at < @traces.size and breaks_its_promise(@diagram, @traces[at]))
   }
+  // Every sample has a trace.
+  claim every publisher, node in @diagram.nodes {
+    every topic in node.samples {
+      any trace in @traces {
+        trace.sample.publisher == publisher and trace.sample.topic == topic
+      }
+    }
+  }
 
 pub fn Sheet.new(diagram: Diagram) -> Sheet {
   traces = trace_all(diagram)
@@ -40,8 +48,23 @@ pub fn Sheet.sample_name(self, sample: Sample) -> Text {
   "{@diagram.nodes[sample.publisher].name}: {sample.topic}"
 }
 
+pub spec fn sends(diagram: Diagram, name: Str, topic: Topic) -> Bool {
+  any node in diagram.nodes { node.name == name and node.samples.has(topic) }
+}
+
+// The trace at this position is of that topic, from the publisher with that name.
+pub spec fn is_sample(sheet: Sheet, at: Size, name: Str, topic: Topic) -> Bool {
+  sheet.traces.get(at) is some(trace)
+    and trace.sample.topic == topic
+    and sheet.diagram.nodes.get(trace.sample.publisher) is some(node)
+    and node.name == name
+}
+
 // Returns the position in the traces of the sample that the publisher with this name sends.
 pub fn Sheet.find_sample(self, name: Str, topic: Topic) -> Size? {
+  claim (result is not none) == sends(@diagram, name, topic)
+  claim if result is some(at) { is_sample(self, at, name, topic) }
+
   wanted = Sample { publisher: try @diagram.node_named(name), topic }
   @traces.find_where(trace => trace.sample == wanted)
 }
