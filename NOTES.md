@@ -51,6 +51,7 @@ None.
   no rescue file when it says "Already up to date", or when it can't read a diagram.
 - `R`'s rescue file never takes the export's name, where `e` would replace it.
 - For `R`, the order of boxes, arrows and samples is part of a diagram. That of promises isn't.
+- `R`'s messages wrap to as many as four rows.
 - `R` leaves a picture that I've scrolled by hand where it is.
 - `--check` ignores the difference between LF and CR LF.
 - A change is saved within a quarter of a second, on the way out, and before Ctrl-Z suspends the
