@@ -1,6 +1,7 @@
 // These tests run the real main on a simulated machine. Time is simulated, so waiting takes none.
 import io
 import random
+import sim
 import tasks
 import unix
 import extra/tui
@@ -968,6 +969,10 @@ test "R doesn't rescue my diagram to where e would replace it" with scenarios {
 test "after R, the sheet, the pages and the export are those of a fresh start" (seed: u64)
     with scenarios {
   set_time_limit(120s)
+
+  // Otherwise my write could land between a save's last check and its rename, where none can see
+  // it.
+  sim.set_max_delay(0ms)
   with_shop(() => {
     var rng = random.new(seed)
     mine = with_promises(tangle(seed, 8), seed)
@@ -980,9 +985,10 @@ test "after R, the sheet, the pages and the export are those of a fresh start" (
 
     by_hand = saved.encode(theirs).replace("\n", " ")
     write_file("d.json", by_hand)
+    exported = read_file("d.routing.txt")
     app.type_text("R")
     wait(1s)
-    expect read_file("d.json") == by_hand and read_file("d.routing.txt") is none
+    expect read_file("d.json") == by_hand and read_file("d.routing.txt") == exported
     press(app, "e", "Exported to")
     expect read_file("d.routing.txt") == report.document(theirs)
 
