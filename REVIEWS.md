@@ -79,3 +79,68 @@ I tried each of these. Most are named in README.md or NOTES.md, or look delibera
    diagram. Should the editor name its rescue files on the way out?
 4. **An export that blocks can lose the last edit.** With `--out` naming a pipe that nobody reads,
    `x e` freezes the editor. After SIGTERM, the deletion is neither saved nor rescued.
+
+## 2027-01-08, of 3941787
+Two bugs, in both of which a signal ends the editor with no rescue. I found none in the picture,
+reading files, typed text or the page of promises. The code is the same as in the review above, and
+I didn't try its bugs again.
+
+### What I tried
+I looked where that review didn't, with the built program.
+
+- 12,000 random pictures, with up to 20 boxes and 100 arrows, read back by a reader of my own. Every
+  arrow had its label and its target, and no two ran together.
+- 103,000 names and labels in many scripts. Each was either refused or drawn whole.
+- 150 sessions of 480 random keys, with resizes. None panicked, and undoing everything gave back the
+  first diagram.
+- Pastes on the sheet and in a line of text, with line breaks, hidden characters or 100,000 topics.
+- Ctrl-Z with an unsaved change, and then `fg`, `bg`, `kill %1`, `exit` or closing the terminal. Each
+  led to a rescue.
+- Signals while the terminal is stalled, and while the editor is busy.
+- Promises with odd JSON, hidden and odd file names, editing a pipe, exporting into the diagram or
+  into `--check`, and a standard error that's closed or full.
+- Many arrows. With 630 boxes, 2,130 arrows and 2,000 samples, an edit takes 0.5 s. With 1,230, 5,230
+  and 4,000, it takes 6 s, and the export has 426 MB.
+
+### Bugs, worst first
+**1. If the terminal has stopped taking output, a signal loses the unsaved diagram.** That's how a
+terminal behaves when its ssh link hangs, and a shutdown or a `kill` then sends the signal.
+
+- Input: open d.json, a copy of examples/shop.json, on an 80 by 24 pseudo-terminal. Outside, relabel
+  `order.*.paid` as `order.*.payed`. Type `j j j u spare ⏎`, and wait for "Not saved". Stop reading
+  the terminal's output, but keep it open. Type `v q` ten times, which fills its buffer. Send SIGTERM
+  or SIGHUP.
+- Right answer: spare is in d.rescue.json. README.md promises a rescue when the editor ends by a
+  signal. Its exceptions are `kill -9`, a crash, a power cut and a slow or full disk, and this is none
+  of them. The rescue takes under 0.1 s if the terminal is closed instead, or is read again before
+  the signal.
+- What it did: ended by the signal 12 s later, with no rescue file and no JSON printed. spare was in
+  no file. It's lost too if the terminal comes back 7 s after the signal. Standard error, if it goes
+  to a file, has "stopped: the grace period after a signal ran out", and nothing about the diagram.
+
+**2. Closing the terminal while the editor is working through keys loses the unsaved diagram.**
+
+- Input: d.json has a publisher p at column 0 with the samples `t.0` to `t.9999`, a router r at
+  column 1, and the queues q0 to q999 down column 2. There's an arrow `*.*` from p to r, and `t.N`
+  from r to each qN. An edit takes about 0.6 s. Open it, and add a space to the file outside. Type
+  `j u spare ⏎`, and wait for "Not saved". Type `l u x ⏎`, and wait a second. Send `z y` ten times in
+  one write, as a lagging link would. Half a second later, close the terminal or send SIGTERM.
+- Right answer: spare is in d.rescue.json, as in bug 1. It was entered seconds before those keys, and
+  the disk is neither slow nor full.
+- What it did: ended by the signal after 5 s, with no rescue file, and spare was in no file. This is
+  the lesser bug, since it needs a large diagram and a burst of keys. With ten keys a second, the
+  same diagram was rescued.
+
+### For the owner to decide
+I tried each of these.
+
+1. **`--out` replaces another diagram without a word.** `tmp/main d.json --export --out e.json` turns
+   the diagram e.json into a text export, and exits with 0. NOTES.md allows it, but it's one wrong Tab
+   in a shell. Should an export refuse to replace a file that's a diagram?
+2. **Diagrams with one name share an export.** Exporting a/d.json and then b/d.json from the top
+   folder writes ./d.routing.txt twice, and both exit with 0. Only a later `--check` of the first
+   shows it. Should the export go beside its diagram?
+3. **A queue can be named `(no queue)` or `(a loop)`.** Its rows in the table of promises then have
+   the same name as the program's own. The verdicts are right. Should those names be refused or quoted?
+4. **A long paste is slow if the terminal doesn't mark it as a paste.** At `t`, 1,000 topics take 5 s
+   and 3,000 take 45 s. A marked paste of 100,000 takes half a second.
