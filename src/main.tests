@@ -1002,3 +1002,71 @@ test "after R, the sheet, the pages and the export are those of a fresh start" (
     }
   })
 }
+
+const add_spare = "jjjuspare\r"
+
+fn example_with_spare() -> Diagram {
+  var diagram = saved.decode(example) catch e { panic("{e.reason}") }
+  diagram.add_node("spare", :queue, Place { column: 0, row: 3 })
+  diagram
+}
+
+test "once the file has been moved, e leaves a newer export alone, and an edit is rescued"
+    with scenarios {
+  with_example(app => {
+    remove_file("d.json")
+    write_file("docs/d.json", payed_example())
+    expect run_command("docs/d.json --export") == CommandResult {}
+    press(app, "R", "Not reloaded")
+    press(app, "e", "Not exported: another program has moved or removed the file")
+    expect run_command("docs/d.json --check") == CommandResult {}
+
+    press(app, add_spare, "Not saved: another program has moved or removed the file")
+    expect quit(app) == 2 and read_file("d.json") is none
+    expect saved_diagram("d.rescue.json") == example_with_spare()
+  })
+}
+
+test "an unsaved queue isn't lost while the file is away for a second" with scenarios {
+  with_example(app => {
+    write_file("d.json", payed_example())
+    press(app, add_spare, "Not saved")
+    remove_file("d.json")
+    wait(1s)
+    expect read_file("d.json") is none
+
+    write_file("d.json", payed_example())
+    press(app, "R", "Reloaded. The unsaved diagram is in ./d.rescue.json")
+    expect saved_diagram("d.rescue.json") == example_with_spare()
+    expect read_file("d.json") == payed_example()
+  })
+}
+
+test "if the file comes back as it was, saving and e work again by themselves" with scenarios {
+  with_example(app => {
+    remove_file("d.json")
+    press(app, add_spare, "Not saved")
+    write_file("d.json", example)
+    expect becomes_true(1s, () => not screen(app).contains("Not saved"))
+    expect saved_diagram("d.json") == example_with_spare()
+
+    press(app, "e", "Exported to")
+    expect quit(app) == 0 and read_file("d.rescue.json") is none
+  })
+}
+
+test "e on a mistyped path empties no export, but works straight after a first edit"
+    with scenarios {
+  scenarios.run(main, autostart: false, files: [("docs/d.json", example)], () => {
+    expect run_command("docs/d.json --export") == CommandResult {}
+    before = all_files()
+    mistyped = open("d.json")
+    press(mistyped, "e", "Not exported: the diagram has no file yet")
+    expect quit(mistyped) == 0 and all_files() == before
+
+    app = open("new.json")
+    press(app, "ulog\re", "Exported to")
+    expect quit(app) == 0 and saved_diagram("new.json") == sketch(["queue log 0 0"])
+    expect run_command("new.json --check") == CommandResult {}
+  })
+}
