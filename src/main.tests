@@ -10,6 +10,7 @@ import server/scenarios {
   start_command, write_file, main_host, wait,
 }
 import ./diagram { Diagram, Place }
+import ./file_model { FileModel }
 import ./report
 import ./saved
 import ./sketches { add_promise, promised_shop, shop, sketch, tangle, with_promises }
@@ -1068,5 +1069,67 @@ test "e on a mistyped path empties no export, but works straight after a first e
     press(app, "ulog\re", "Exported to")
     expect quit(app) == 0 and saved_diagram("new.json") == sketch(["queue log 0 0"])
     expect run_command("new.json --check") == CommandResult {}
+  })
+}
+
+// Returns the file of a diagram that has just one queue, or is empty if there's no name.
+fn one_queue(name: Str) -> Text {
+  saved.encode(if name.is_empty() { Diagram.new() } else { sketch(["queue {name} 0 0"]) })
+}
+
+fn set_outside(edit model: FileModel, contents: Text?) {
+  if contents is some(text) { write_file("d.json", text) } else { remove_file("d.json") }
+  model.on_disk = contents
+}
+
+type FileStep = rename | delete | export | reload | overwrite | remove | put_back
+
+test "whatever another program does, the editor only saves over and exports its own version" (
+  seed: u64,
+) with scenarios {
+  set_time_limit(120s)
+  is_new = each(false, true)
+  scenarios.run(main, autostart: false, () => {
+    var rng = random.new(seed), rescued = List<Text>()
+    if not is_new { write_file("d.json", one_queue("")) }
+    var model = FileModel.open(read_file("d.json"), one_queue(""))
+    app = open("d.json")
+    for _ in 0..30 {
+      name = ["a", "b"][rng.below(2)]
+      write_file("d.routing.txt", "as it was")
+      var document = Text("as it was")
+      match FileStep.all[rng.below(FileStep.all.size)] {
+        :rename => {
+          app.type_text(if model.shown == one_queue("") { "u{name}\r" } else { "\r\x15{name}\r" })
+          model.change(one_queue(name))
+        }
+        :delete => {
+          app.type_text("x")
+          model.change(one_queue(""))
+        }
+        :export => {
+          app.type_text("e")
+          if model.export() { document = report.document(saved.decode(model.shown)) }
+        }
+        :reload => {
+          app.type_text("R")
+          if model.reload() is some(text) { rescued.push(text) }
+        }
+        :overwrite => set_outside(edit model, one_queue("their_{name}"))
+        :remove => set_outside(edit model, none)
+        :put_back => set_outside(edit model, model.own)
+      }
+
+      wait(1s)
+      model.settle()
+      expect read_file("d.json") == model.on_disk and read_file("d.routing.txt") == document
+      expect screen(app).contains("Not saved") == model.is_unsaved
+    }
+
+    if model.is_unsaved { rescued.push(model.shown) }
+    expect quit(app) == if model.is_unsaved { 2 } else { 0 }
+    expect read_file("d.json") == model.on_disk
+    rescue_files = all_files().keys().filter(path => path.ends_with(".rescue.json"))
+    expect rescue_files.filter_map(path => read_file(path)).sorted() == rescued.sorted()
   })
 }
