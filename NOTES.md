@@ -13,7 +13,7 @@ None.
    its box to its target, with its whole label.
 6. An edit never leaves an arrow dangling, or pointing at a different box.
 7. My diagram isn't lost, and a file that can't be read, or that someone else has changed, isn't
-   overwritten. So `R` never replaces an unsaved diagram until that's in a rescue file.
+   overwritten. Nor is one that they've removed brought back. So `R` never replaces an unsaved diagram until that's in a rescue file.
 8. If the editor gets the chance to finish, and either file can be written, my latest diagram is in
    its own file or in a rescue file.
 9. A rescue never replaces an existing file.
@@ -45,8 +45,10 @@ None.
   or have half of the row. The tables and the export always give topics whole.
 - The export closes up the sheet's empty columns and rows, and replaces the file that it's given,
   unless that's the diagram.
-- `e` exports nothing if another program has changed the diagram's file since it was opened, saved
-  or reloaded.
+- `e` exports nothing unless the diagram's file is there, just as it was last opened, saved or
+  reloaded, or the diagram came from a pipe. It saves first only if a new diagram has no file yet.
+- If a save or `e` finds that another program has created a new diagram's file, the editor won't
+  create it either, should it disappear again.
 - `R` doesn't save first, so a change that's still waiting for its save counts as unsaved. It makes
   no rescue file when it says "Already up to date", or when it can't read a diagram.
 - `R`'s rescue file never takes the export's name, where `e` would replace it.

@@ -99,7 +99,9 @@ fn write_files(paths: Paths, edit state: State) {
     false
   })
 
-  if state.app.is_unsaved and (ui.every("save", save_interval) or is_suspending) {
+  // An export needs the diagram to have a file, so a new one's first save can't wait either.
+  is_urgent = is_suspending or (state.app.wants_export and state.file.is_new)
+  if state.app.is_unsaved and (ui.every("save", save_interval) or is_urgent) {
     save(paths, edit state) catch e { state.app.save_problem = "{e}" }
   }
 

@@ -8,7 +8,13 @@ import ./saved
 // `name` is the NAME of NAME.json, which a rescue file is named after.
 pub data Paths { diagram: Path, document: Path, name: Text }
 
-pub type Failure = unreadable(reason: Text) | same_file | changed_elsewhere | not_a_file
+pub type Failure =
+  | unreadable(reason: Text)
+  | same_file
+  | changed_elsewhere
+  | removed
+  | no_file_yet
+  | not_a_file
 
 pub Failure is Shown {
   fn text(self) -> Text {
@@ -16,6 +22,8 @@ pub Failure is Shown {
       :unreadable(reason) => "that file isn't a diagram: {reason}"
       :same_file => "the export would overwrite the diagram"
       :changed_elsewhere => "another program has changed the file"
+      :removed => "another program has moved or removed the file"
+      :no_file_yet => "the diagram has no file yet"
       :not_a_file => "a pipe or a device can't be read again"
     }
   }
@@ -32,27 +40,36 @@ pub type OpenFile {
   // What the file may hold if nobody else has changed it. There can be several, because a save that
   // fails may still have been written.
   own_contents: Frozen<List<List<u8>>>,
+  // A save may only create the file if the editor has never found one there, whoever wrote it.
+  pub readonly is_new: Bool = false,
+  is_from_pipe: Bool = false,
+}
+
+fn is_pipe_or_device(path: Path) -> Bool {
+  io.stat(path) is some(stat) and stat.kind is not :file | :folder
 }
 
 fn open_existing(path: Path) -> (OpenFile, Diagram) {
+  is_from_pipe = is_pipe_or_device(path)
   contents = io.read(path)
-  (OpenFile { own_contents: Frozen.of([contents]) }, decode(contents))
+  (OpenFile { own_contents: Frozen.of([contents]), is_from_pipe }, decode(contents))
 }
 
 // A file that's missing is an empty diagram, and isn't created until that's changed.
 pub fn open(path: Path) -> (OpenFile, Diagram) {
   open_existing(path) catch io.Error { reason: :missing, .. } {
-    (OpenFile { own_contents: Frozen.of([]) }, Diagram.new())
+    (OpenFile { own_contents: Frozen.of([]), is_new: true }, Diagram.new())
   }
 }
 
 // Fails if the file is missing, or is a pipe, where a read could wait for ever.
 pub fn reopen(path: Path) -> (OpenFile, Diagram) {
-  if io.stat(path) is some(stat) and stat.kind is not :file | :folder { fail Failure.not_a_file }
+  if is_pipe_or_device(path) { fail Failure.not_a_file }
   open_existing(path)
 }
 
-fn OpenFile.check_own(self, found: [u8]) {
+fn OpenFile.check_own(edit self, found: [u8]) {
+  @is_new = false
   if not @own_contents.value.any(own => own == found) { fail Failure.changed_elsewhere }
 }
 
@@ -63,11 +80,11 @@ pub fn OpenFile.save(edit self, path: Path, diagram: Diagram) {
   contents = saved.encode(diagram).into_bytes()
   @own_contents.edit_value(all => { _ = all.push_unique(contents) })
   io.update(path, wait: max_wait, found => {
-    if found is some(bytes) { @check_own(bytes) }
+    if found is some(bytes) { @check_own(bytes) } else if not @is_new { fail Failure.removed }
     copy contents
   })
 
-  @own_contents = Frozen.of([contents])
+  self = OpenFile { own_contents: Frozen.of([contents]) }
 }
 
 // Writes the diagram to the first free rescue file in the working folder, and returns its path. The
@@ -100,24 +117,30 @@ fn file_name(path: Path) -> Text {
 
 // A new diagram has no file yet, and only `is_within` can compare paths that lead to nothing. But
 // it fails on a pipe, so it's kept for that case.
-fn Paths.are_one_file(self) -> Bool {
-  if io.exists(@document) or io.exists(@diagram) {
+fn Paths.check_apart(self) {
+  are_one_file = if io.exists(@document) or io.exists(@diagram) {
     io.is_same_file(@document, @diagram)
   } else {
     io.is_within(@document, @diagram)
   }
+
+  if are_one_file { fail Failure.same_file }
 }
 
 pub fn export(paths: Paths, diagram: Diagram) {
-  if paths.are_one_file() { fail Failure.same_file }
+  paths.check_apart()
   io.save_or_print(paths.document, add => add(report.document(diagram)))
 }
 
-// If another program has changed the diagram, the document may be newer than what's on the screen.
-pub fn OpenFile.export(self, paths: Paths, diagram: Diagram) {
-  // A pipe can't be read a second time.
+// If the diagram's file has changed or isn't there, the document may be newer than what's on the
+// screen. A pipe can't be read a second time, so what came from one is taken to be current.
+pub fn OpenFile.export(edit self, paths: Paths, diagram: Diagram) {
   if io.stat(paths.diagram) is some(stat) and stat.kind is :file {
     @check_own(io.read(paths.diagram))
+  } else if not @is_from_pipe {
+    if not @is_new { fail Failure.removed }
+    paths.check_apart()
+    fail Failure.no_file_yet
   }
 
   export(paths, diagram)

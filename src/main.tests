@@ -294,15 +294,13 @@ test "whoever has changed the diagram, e puts the document in step or leaves it 
       write_file("{name}.routing.txt", "as it was")
       app.type_text("e")
       wait(1s)
-      on_disk = if read_file("{name}.json") is some(text) {
-        saved.decode(text)
+      (document, message) = if read_file("{name}.json") is some(text) and not is_changed_elsewhere {
+        (report.document(saved.decode(text)), "Exported to")
       } else {
-        Diagram.new()
+        (Text("as it was"), "Not exported")
       }
 
-      expected = if is_changed_elsewhere { Text("as it was") } else { report.document(on_disk) }
-      expect read_file("{name}.routing.txt") == expected
-      expect screen(app).contains(if is_changed_elsewhere { "Not exported" } else { "Exported to" })
+      expect read_file("{name}.routing.txt") == document and screen(app).contains(message)
     }
   })
 }

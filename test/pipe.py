@@ -15,6 +15,30 @@ def export(diagram, document, pipe):
     subprocess.run(command, pass_fds=[pipe], check=True, timeout=60)
 
 
+def export_from_editor(diagram, document, feed=lambda: None, **options):
+    keyboard, terminal = pty.openpty()
+    termios.tcsetwinsize(terminal, (24, 80))
+    command = [os.environ["PROGRAM"], diagram, "--out", document]
+    editor = subprocess.Popen(command, stdin=terminal, stdout=terminal, **options)
+    try:
+        feed()
+        shown = b""
+        while b"queue" not in shown:
+            assert select.select([keyboard], [], [], 60)[0]
+            shown += os.read(keyboard, 4096)
+        os.write(keyboard, b"eq")
+        assert editor.wait(60) == 0
+    finally:
+        editor.kill()
+    assert Path(document).read_bytes() == Path("one.txt").read_bytes()
+
+
+def feed_named_pipe():
+    with open("named.json", "wb") as pipe:
+        os.remove("named.json")
+        pipe.write(DIAGRAM)
+
+
 reader, writer = os.pipe()
 os.write(writer, DIAGRAM)
 os.close(writer)
@@ -32,17 +56,8 @@ with open(reader, "rb") as pipe:
 reader, writer = os.pipe()
 os.write(writer, DIAGRAM)
 os.close(writer)
-keyboard, terminal = pty.openpty()
-termios.tcsetwinsize(terminal, (24, 80))
-command = [os.environ["PROGRAM"], f"/dev/fd/{reader}", "--out", "two.txt"]
-editor = subprocess.Popen(command, stdin=terminal, stdout=terminal, pass_fds=[reader])
-try:
-    shown = b""
-    while b"queue" not in shown:
-        assert select.select([keyboard], [], [], 60)[0]
-        shown += os.read(keyboard, 4096)
-    os.write(keyboard, b"eq")
-    assert editor.wait(60) == 0
-finally:
-    editor.kill()
-assert Path("two.txt").read_bytes() == Path("one.txt").read_bytes()
+export_from_editor(f"/dev/fd/{reader}", "two.txt", pass_fds=[reader])
+
+# That's so even once a named pipe has been cleared away.
+os.mkfifo("named.json")
+export_from_editor("named.json", "three.txt", feed=feed_named_pipe)
