@@ -1131,3 +1131,26 @@ test "whatever another program does, the editor only saves over and exports its 
     expect rescue_files.filter_map(path => read_file(path)).sorted() == rescued.sorted()
   })
 }
+
+const is_diagram_reason = "the export would overwrite another diagram"
+
+test "--out doesn't replace another diagram, whatever its name" with scenarios {
+  other = each("e.json", "e.txt")
+  mine = each(saved.encode(shop()), saved.encode(promised_shop()).replace("*.paid", "*.payed"))
+  scenarios.run(main, autostart: false, files: [("d.json", mine), (other, payed_example())], () => {
+    before = all_files()
+    expect run_command("d.json --export --out {other}")
+      == CommandResult { exit_code: 2, stderr: "routemap: {is_diagram_reason}\n" }
+
+    app = open("d.json --out {other}")
+    press(app, "e", "Not exported: {is_diagram_reason}")
+    expect quit(app) == 0 and all_files() == before
+  })
+}
+
+test "--check compares another diagram as it does any file" with scenarios {
+  with_shop(() => {
+    write_file("e.json", payed_example())
+    expect run_command("shop.json --check --out e.json").exit_code == 1
+  })
+}
