@@ -127,6 +127,19 @@ fn Paths.check_apart(self) {
   if are_one_file { fail Failure.same_file }
 }
 
+// Fails if the file can't be read, since it may be a diagram. A pipe or a device isn't read.
+pub fn holds_diagram(path: Path) -> Bool {
+  if not (io.stat(path) is some(stat) and stat.kind is :file and stat.size > 0) { return false }
+
+  // An older export can have hundreds of megabytes, and its start is enough to tell.
+  if io.open(path).read_exact(0, 64) is some(start) and not saved.could_start(start) {
+    return false
+  }
+
+  _ = saved.decode(io.read(path)) catch saved.Unreadable(_) { return false }
+  true
+}
+
 pub fn export(paths: Paths, diagram: Diagram) {
   paths.check_apart()
   io.save_or_print(paths.document, add => add(report.document(diagram)))

@@ -8,6 +8,13 @@ import ./files { Paths }
 import ./promises { breaks_its_promise }
 import ./traces { trace_all }
 
+// **An export never replaces a diagram.** The other two ways to write are a save and a rescue.
+claim before io.save_or_print(out, _) {
+  last files.holds_diagram(path) returned false and identical(out, some(path))
+}
+
+claim never uses files except [files.read, io.save_or_print, files.OpenFile.save, files.rescue]
+
 // Draws publishers, routing points and queues, and shows where each sample topic goes. DIAGRAM is
 // a JSON file, which is saved as it changes, and is created if it's missing. --export and --check
 // exit with 3 if a promise is broken.

@@ -1,4 +1,5 @@
 // These tests run the real main on a simulated machine. Time is simulated, so waiting takes none.
+import file_details
 import io
 import random
 import sim
@@ -1152,5 +1153,47 @@ test "--check compares another diagram as it does any file" with scenarios {
   with_shop(() => {
     write_file("e.json", payed_example())
     expect run_command("shop.json --check --out e.json").exit_code == 1
+  })
+}
+
+// Returns a diagram's file as it was saved, or after some change that may or may not damage it.
+fn reworked(file: Str, edit rng: random.Rng) -> Text {
+  match rng.below(8) {
+    0 => file
+    1 => file.replace("\n", "")
+    2 => "\u{feff}" + file.replace("\n", "\r\n")
+    3 => " \t\r\n".repeat(rng.below(5000)) + file
+    4 => file.first_bytes(rng.below(file.size))
+    5 => file.replace(`"arrows"`, `"arrow"`)
+    6 => report.document(shop())
+    else => ""
+  }
+}
+
+test "an export replaces a file just when that doesn't open as a diagram" (seed: u64)
+    with scenarios {
+  set_time_limit(120s)
+  (target, options) = each(
+    ("shop.routing.txt", ""),
+    ("e.json", " --out e.json"),
+    ("docs/e", " --out docs/e"),
+    ("e.json", " --out link"),
+  )
+  with_shop(() => {
+    main_host()
+      .run_function(() => file_details.make_symlink("e.json", "link") catch e { panic("{e}") })
+
+    var rng = random.new(seed)
+    contents = reworked(saved.encode(with_promises(tangle(seed, 8), seed)), edit rng)
+    write_file(target, contents)
+    opens = run_command("{target} --export --out /dev/null").exit_code != 2
+    expected = if opens { copy contents } else { report.document(shop()) }
+
+    expect run_command("shop.json --export{options}").exit_code == if opens { 2 } else { 0 }
+    expect read_file(target) == expected
+
+    write_file(target, contents)
+    press(open("shop.json{options}"), "e", if opens { "Not exported" } else { "Exported to" })
+    expect read_file(target) == expected
   })
 }

@@ -65,6 +65,11 @@ pub fn decode(bytes: [u8]) -> Diagram {
   diagram
 }
 
+// Returns false if `decode` refuses all that starts with these bytes, which are at least three.
+pub fn could_start(start: [u8]) -> Bool {
+  (start.strip_prefix("\u{feff}") else start).trim_start() is [] | ['{', ..]
+}
+
 data UnknownBox { name: Text }
 
 fn entering(item: Str, enter: fn() fails Refusal | BadPromise | topics.Invalid | UnknownBox) {
