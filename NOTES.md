@@ -26,6 +26,7 @@ None.
 13. After "Reloaded" or "Already up to date", the screen and `e` give the same picture, outcomes and
     verdicts as a fresh start on that file would.
 14. `R` never changes the diagram's file or the export, and the editor never reloads by itself.
+15. An export never replaces a diagram.
 
 ## Other rules
 - Topics and names are compared exactly, so case matters.
@@ -43,15 +44,14 @@ None.
   two spaces in a row, starts with `"` or ends with ` copies)`. Its own quotes are doubled.
 - In the screen's list, a long "publisher: topic" is shortened with "…" just until the outcomes fit,
   or have half of the row. The tables and the export always give topics whole.
-- The export closes up the sheet's empty columns and rows, and replaces the file that it's given,
-  unless that's the diagram.
+- The export closes up the sheet's empty columns and rows.
 - `e` exports nothing unless the diagram's file is there, just as it was last opened, saved or
   reloaded, or the diagram came from a pipe. It saves first only if a new diagram has no file yet.
 - If a save or `e` finds that another program has created a new diagram's file, the editor won't
   create it either, should it disappear again.
 - `R` doesn't save first, so a change that's still waiting for its save counts as unsaved. It makes
   no rescue file when it says "Already up to date", or when it can't read a diagram.
-- `R`'s rescue file never takes the export's name, where `e` would replace it.
+- `R`'s rescue file never takes the export's name, where it would be in `e`'s way.
 - For `R`, the order of boxes, arrows and samples is part of a diagram. That of promises isn't.
 - `R`'s messages wrap to as many as four rows.
 - `R` leaves a picture that I've scrolled by hand where it is.

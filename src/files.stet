@@ -11,6 +11,7 @@ pub data Paths { diagram: Path, document: Path, name: Text }
 pub type Failure =
   | unreadable(reason: Text)
   | same_file
+  | other_diagram
   | changed_elsewhere
   | removed
   | no_file_yet
@@ -21,6 +22,7 @@ pub Failure is Shown {
     match self {
       :unreadable(reason) => "that file isn't a diagram: {reason}"
       :same_file => "the export would overwrite the diagram"
+      :other_diagram => "the export would overwrite another diagram"
       :changed_elsewhere => "another program has changed the file"
       :removed => "another program has moved or removed the file"
       :no_file_yet => "the diagram has no file yet"
@@ -142,7 +144,11 @@ pub fn holds_diagram(path: Path) -> Bool {
 
 pub fn export(paths: Paths, diagram: Diagram) {
   paths.check_apart()
-  io.save_or_print(paths.document, add => add(report.document(diagram)))
+
+  // This can take seconds, in which a diagram could appear, so it comes before the check.
+  document = report.document(diagram)
+  if holds_diagram(paths.document) { fail Failure.other_diagram }
+  io.save_or_print(paths.document, add => add(document))
 }
 
 // If the diagram's file has changed or isn't there, the document may be newer than what's on the

@@ -9,7 +9,7 @@ import ./promises { breaks_its_promise }
 import ./traces { trace_all }
 
 // **An export never replaces a diagram.** The other two ways to write are a save and a rescue.
-claim before io.save_or_print(out, _) {
+claim before io.save_or_print(out, _) inside files.export {
   last files.holds_diagram(path) returned false and identical(out, some(path))
 }
 

@@ -1149,6 +1149,16 @@ test "--out doesn't replace another diagram, whatever its name" with scenarios {
   })
 }
 
+test "an export doesn't replace a file that it can't read, which may be a diagram" with scenarios {
+  with_shop(() => {
+    write_file("e.json", example)
+    main_host().run_function(() => file_details.chmod("e.json", 0o200) catch e { panic("{e}") })
+
+    expect run_command("shop.json --export --out e.json").exit_code == 2
+    expect all_files()["e.json"] == example
+  })
+}
+
 test "--check compares another diagram as it does any file" with scenarios {
   with_shop(() => {
     write_file("e.json", payed_example())

@@ -4,6 +4,7 @@ import os
 import pty
 import select
 import subprocess
+import tempfile
 import termios
 from pathlib import Path
 
@@ -51,6 +52,14 @@ export("one.json", f"/dev/fd/{writer}", writer)
 os.close(writer)
 with open(reader, "rb") as pipe:
     assert pipe.read() == Path("one.txt").read_bytes()
+
+# Standard output may be a pipe, or a file that has other text already, or has no name.
+command = [os.environ["PROGRAM"], "one.json", "--export", "--out", "/dev/stdout"]
+assert subprocess.check_output(command, timeout=60) == Path("one.txt").read_bytes()
+for output in [open("page.md", "wb", buffering=0), tempfile.TemporaryFile("wb", buffering=0)]:
+    output.write(b"# Routing\n")
+    subprocess.run(command, stdout=output, check=True, timeout=60)
+    assert Path(f"/dev/fd/{output.fileno()}").read_bytes() == b"# Routing\n" + Path("one.txt").read_bytes()
 
 # The editor exports what it read from a pipe, though there's nothing left there to compare it with.
 reader, writer = os.pipe()
