@@ -1207,3 +1207,55 @@ test "an export replaces a file just when that doesn't open as a diagram" (seed:
     expect read_file(target) == expected
   })
 }
+
+test "an editor that's been refused doesn't undo the same edit in another" with scenarios {
+  with_example(refused => {
+    other = open("d.json")
+    for (app, keys) in [
+      (other, "llx"),
+      (other, "jx"),
+      (refused, "llx"),
+      (refused, "z"),
+      (other, "z"),
+    ] {
+      app.type_text(keys)
+      wait(1s)
+    }
+
+    expect screen(refused).contains("Not saved")
+    press(refused, "e", "Not exported")
+    theirs = saved_diagram("d.json")
+    expect theirs.node_named("europe") is not none and theirs.node_named("billing") is none
+    expect quit(other) == 0 and quit(refused) == 2 and saved_diagram("d.json") == theirs
+    expect saved_diagram("d.rescue.json") == saved.decode(example)
+  })
+}
+
+test "an edit that a full disk kept out of the file is theirs, if they then save it"
+    with scenarios {
+  with_example(app => {
+    main_host().edit_disk(disk => disk.free_bytes = 0)
+    press(app, add_spare, "Not saved")
+    press(app, "juother\r", "other gets")
+    main_host().edit_disk(disk => disk.free_bytes = 1 << 30)
+    write_file("d.json", saved.encode(example_with_spare()))
+    wait(1s)
+    expect quit(app) == 2 and saved_diagram("d.json") == example_with_spare()
+  })
+}
+
+test "a save that's written and then fails is still mine to replace" with scenarios {
+  name = each("shop.json", "new.json")
+  with_shop(() => {
+    app = open(name)
+
+    // The first sync is of the contents, and the second of the rename.
+    main_host().edit_disk(disk => disk.syncs_before_failure = 1)
+    press(app, "juone\r", "Not saved")
+    expect saved_diagram(name).node_named("one") is not none
+
+    press(app, "jutwo\r", "two gets")
+    main_host().edit_disk(disk => disk.syncs_before_failure = none)
+    expect quit(app) == 0 and saved_diagram(name).node_named("two") is not none
+  })
+}
