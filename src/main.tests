@@ -1081,6 +1081,7 @@ fn set_outside(edit model: FileModel, contents: Text?) {
   model.on_disk = contents
 }
 
+// Both sides choose from the same three diagrams, so that they often make the same edit.
 type FileStep = rename | delete | export | reload | overwrite | remove | put_back
 
 test "whatever another program does, the editor only saves over and exports its own version" (
@@ -1114,7 +1115,7 @@ test "whatever another program does, the editor only saves over and exports its 
           app.type_text("R")
           if model.reload() is some(text) { rescued.push(text) }
         }
-        :overwrite => set_outside(edit model, one_queue("their_{name}"))
+        :overwrite => set_outside(edit model, one_queue(["", "a", "b"][rng.below(3)]))
         :remove => set_outside(edit model, none)
         :put_back => set_outside(edit model, model.own)
       }
