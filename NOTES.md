@@ -49,6 +49,8 @@ None.
   reloaded, or the diagram came from a pipe. It saves first only if a new diagram has no file yet.
 - If a save or `e` finds that another program has created a new diagram's file, the editor won't
   create it either, should it disappear again.
+- The editor's own version of the file is just the one that it last read or saved. If a save finds
+  the screen's diagram there already, byte for byte, that counts as saved.
 - `R` doesn't save first, so a change that's still waiting for its save counts as unsaved. It makes
   no rescue file when it says "Already up to date", or when it can't read a diagram.
 - `R`'s rescue file never takes the export's name, where it would be in `e`'s way.

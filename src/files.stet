@@ -39,9 +39,8 @@ pub fn read_diagram(path: Path) -> Diagram { decode(io.read(path)) }
 
 // A diagram's file while it's being edited.
 pub type OpenFile {
-  // What the file may hold if nobody else has changed it. There can be several, because a save that
-  // fails may still have been written.
-  own_contents: Frozen<List<List<u8>>>,
+  // The version that the editor last read or saved. Any other is someone else's.
+  own_contents: Frozen<List<u8>>? = none,
   // A save may only create the file if the editor has never found one there, whoever wrote it.
   pub readonly is_new: Bool = false,
   is_from_pipe: Bool = false,
@@ -54,13 +53,13 @@ fn is_pipe_or_device(path: Path) -> Bool {
 fn open_existing(path: Path) -> (OpenFile, Diagram) {
   is_from_pipe = is_pipe_or_device(path)
   contents = io.read(path)
-  (OpenFile { own_contents: Frozen.of([contents]), is_from_pipe }, decode(contents))
+  (OpenFile { own_contents: Frozen.of(contents), is_from_pipe }, decode(contents))
 }
 
 // A file that's missing is an empty diagram, and isn't created until that's changed.
 pub fn open(path: Path) -> (OpenFile, Diagram) {
   open_existing(path) catch io.Error { reason: :missing, .. } {
-    (OpenFile { own_contents: Frozen.of([]), is_new: true }, Diagram.new())
+    (OpenFile { is_new: true }, Diagram.new())
   }
 }
 
@@ -70,9 +69,14 @@ pub fn reopen(path: Path) -> (OpenFile, Diagram) {
   open_existing(path)
 }
 
+// Returns none unless there's a plain file, since a read of a pipe could wait for ever.
+fn read_plain_file(path: Path) -> List<u8>? {
+  if io.stat(path)?.kind == :file { io.read(path) } else { none }
+}
+
 fn OpenFile.check_own(edit self, found: [u8]) {
   @is_new = false
-  if not @own_contents.value.any(own => own == found) { fail Failure.changed_elsewhere }
+  if not (@own_contents is some(own) and own.value == found) { fail Failure.changed_elsewhere }
 }
 
 // The screen is frozen while a save waits for another editor's.
@@ -80,13 +84,22 @@ const max_wait = 2s
 
 pub fn OpenFile.save(edit self, path: Path, diagram: Diagram) {
   contents = saved.encode(diagram).into_bytes()
-  @own_contents.edit_value(all => { _ = all.push_unique(contents) })
   io.update(path, wait: max_wait, found => {
-    if found is some(bytes) { @check_own(bytes) } else if not @is_new { fail Failure.removed }
-    copy contents
-  })
+    match found {
+      // If someone else has saved this very diagram, nothing is written.
+      some(bytes) => if bytes != contents { @check_own(bytes) }
+      none => if not @is_new { fail Failure.removed }
+    }
 
-  self = OpenFile { own_contents: Frozen.of([contents]) }
+    copy contents
+  }) catch io.Error(e) {
+    // It may have been written even so. Unless it can be read back, that isn't taken on trust.
+    is_written = (read_plain_file(path) == contents) catch _ { false }
+    if is_written { self = OpenFile { own_contents: Frozen.of(contents) } }
+    fail e
+  }
+
+  self = OpenFile { own_contents: Frozen.of(contents) }
 }
 
 // Writes the diagram to the first free rescue file in the working folder, and returns its path. The
@@ -154,8 +167,8 @@ pub fn export(paths: Paths, diagram: Diagram) {
 // If the diagram's file has changed or isn't there, the document may be newer than what's on the
 // screen. A pipe can't be read a second time, so what came from one is taken to be current.
 pub fn OpenFile.export(edit self, paths: Paths, diagram: Diagram) {
-  if io.stat(paths.diagram) is some(stat) and stat.kind is :file {
-    @check_own(io.read(paths.diagram))
+  if read_plain_file(paths.diagram) is some(found) {
+    @check_own(found)
   } else if not @is_from_pipe {
     if not @is_new { fail Failure.removed }
     paths.check_apart()
