@@ -1,0 +1,75 @@
+"""Runs the built program on a real terminal, for the scripts that stall it, flood it or close it."""
+import fcntl
+import json
+import os
+import pty
+import select
+import subprocess
+import termios
+import time
+from pathlib import Path
+
+
+def box(name, kind, column, row, **more):
+    return dict(name=name, kind=kind, column=column, row=row, **more)
+
+
+def fan(queues, samples):
+    """Returns a diagram in which one router sends each of the first samples to a queue of its own."""
+    boxes = [box("p", "publisher", 0, 0, samples=[f"t.{n}" for n in range(samples)]), box("r", "router", 1, 0)]
+    boxes += [box(f"q{n}", "queue", 2, n) for n in range(queues)]
+    arrows = [{"from": "p", "to": "r", "label": "*.*"}]
+    arrows += [{"from": "r", "to": f"q{n}", "label": f"t.{n}"} for n in range(queues)]
+    return json.dumps({"boxes": boxes, "arrows": arrows})
+
+
+class Editor:
+    """Use it in a `with`, which kills the program if it's still running at the end."""
+
+    def __init__(self, name, diagram):
+        self.file, self.rescue = Path(f"{name}.json"), Path(f"{name}.rescue.json")
+        self.file.write_text(diagram)
+        self.keyboard, self.terminal = pty.openpty()
+        termios.tcsetwinsize(self.terminal, (24, 80))
+        self.process = subprocess.Popen(
+            [os.environ["PROGRAM"], self.file],
+            stdin=self.terminal,
+            stdout=self.terminal,
+            stderr=self.terminal,
+            start_new_session=True,
+            preexec_fn=lambda: fcntl.ioctl(0, termios.TIOCSCTTY, 0),
+        )
+
+    def __enter__(self):
+        return self
+
+    def __exit__(self, *_):
+        self.process.kill()
+
+    def type(self, keys):
+        os.write(self.keyboard, keys)
+
+    def wait_for(self, text):
+        """Reads the terminal's output as far as the text, and returns it."""
+        shown = b""
+        while text not in shown:
+            assert select.select([self.keyboard], [], [], 60)[0], (self.file, text)
+            shown += os.read(self.keyboard, 4096)
+        return shown
+
+    def add_unsaved_spare(self):
+        """Returns what another program has left in the file."""
+        self.wait_for(b"quit")
+        theirs = self.file.read_text() + " "
+        self.file.write_text(theirs)
+        self.type(b"juspare\r")
+        self.wait_for(b"Not saved")
+        return theirs
+
+
+def expect_spare(path):
+    """Waits for as long as the editor may take after a signal."""
+    deadline = time.monotonic() + 5
+    while not (path.exists() and '"spare"' in path.read_text()):
+        assert time.monotonic() < deadline, f"spare isn't in {path}"
+        time.sleep(0.05)
