@@ -1,7 +1,9 @@
 #!/usr/bin/env python3
 """Ends the built program while its terminal takes no output, as when an ssh link hangs."""
+import itertools
 import multiprocessing
 import signal
+import termios
 import time
 
 from terminals import Editor, expect_spare, fan
@@ -10,20 +12,80 @@ DIAGRAM = fan(queues=10, samples=30)
 
 
 def fill_buffer(editor):
+    """Leaves a frame partly written."""
     for key in b"vq" * 20:
         editor.type(bytes([key]))
         time.sleep(0.1)
 
 
-def check_rescue(kind):
-    with Editor(kind.name, DIAGRAM) as editor:
+def stop_output(editor):
+    """Leaves nothing partly written, so it's the next write that can't begin."""
+    time.sleep(0.5)
+    termios.tcflow(editor.terminal, termios.TCOOFF)
+
+
+# Each of these makes the editor write to the terminal in a different way.
+LAST_STEPS = {
+    "nothing": lambda editor: None,
+    "frame": lambda editor: editor.type(b"v"),
+    "quit": lambda editor: editor.type(b"q"),
+    "interrupt": lambda editor: editor.type(b"\x03"),
+    "suspend": lambda editor: editor.type(b"\x1a"),
+    "resize": lambda editor: termios.tcsetwinsize(editor.terminal, (30, 100)),
+    "resume": lambda editor: editor.process.send_signal(signal.SIGCONT),
+}
+
+
+def check_rescue(stall, step, kind):
+    with Editor(f"{stall.__name__}-{step}-{kind.name}", DIAGRAM) as editor:
         theirs = editor.add_unsaved_spare()
-        fill_buffer(editor)
+        stall(editor)
+        LAST_STEPS[step](editor)
+        time.sleep(1)
         editor.process.send_signal(kind)
         expect_spare(editor.rescue)
-        assert editor.process.wait(60) == -kind and editor.file.read_text() == theirs
+        assert editor.process.wait(60) == -kind and editor.file.read_text() == theirs, editor.file
 
+
+def check_save(step):
+    """An edit is saved without waiting for the terminal, or for a signal."""
+    with Editor(f"save-{step}", DIAGRAM) as editor:
+        editor.wait_for(b"quit")
+        stop_output(editor)
+        editor.type(b"juspare\r")
+        LAST_STEPS[step](editor)
+        expect_spare(editor.file)
+
+
+def check_recovery(stall):
+    """If the terminal comes back in time, it's put right, and told where the diagram is."""
+    with Editor(f"{stall.__name__}-recovery", DIAGRAM) as editor:
+        editor.add_unsaved_spare()
+        stall(editor)
+        editor.type(b"v")
+        time.sleep(1)
+        editor.process.terminate()
+        expect_spare(editor.rescue)
+        termios.tcflow(editor.terminal, termios.TCOON)
+        frames, _, last_words = editor.wait_for(editor.rescue.name.encode()).partition(b"\x1b[?2004l")
+        assert frames.endswith(b"\x1b[?2026l") and b"\x1b[?1049l" in last_words
+        assert editor.process.wait(60) == -signal.SIGTERM
+
+
+STALLS = [fill_buffer, stop_output]
+
+# The terminal's library catches SIGTERM and its like, and only the editor catches SIGUSR1.
+endings = list(itertools.product(LAST_STEPS, [signal.SIGTERM, signal.SIGUSR1]))
+endings += [("nothing", kind) for kind in [signal.SIGHUP, signal.SIGINT, signal.SIGQUIT]]
+cases = [(check_rescue, [stall, *ending]) for stall in STALLS for ending in endings]
+cases += [(check_save, [step]) for step in LAST_STEPS]
+cases += [(check_recovery, [stall]) for stall in STALLS]
 
 # With its terminal stalled, the program takes 12 s to end, so the cases run side by side.
-with multiprocessing.get_context("fork").Pool(2) as pool:
-    pool.map(check_rescue, [signal.SIGTERM, signal.SIGHUP])
+with multiprocessing.get_context("fork").Pool(len(cases)) as pool:
+    results = [pool.apply_async(check, arguments) for check, arguments in cases]
+    for result in results:
+        result.wait()
+    print(f"{sum(result.successful() for result in results)} of {len(cases)} cases passed")
+    for result in results:
+        result.get()
