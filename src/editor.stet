@@ -8,6 +8,8 @@ import unix { SignalKind }
 import extra/term_ui as ui
 import ./alt_escape { WithoutAltEscape }
 import ./app { App, Notice }
+import ./backlog { Backlog, BackloggedScreen, Unsent }
+import ./diagram { Diagram }
 import ./files { OpenFile, Paths }
 import ./promises
 import ./saved
@@ -123,8 +125,10 @@ fn write_files(paths: Paths, edit state: State) {
   }
 }
 
-fn run_view(paths: Paths, edit state: State) -> ui.Ending {
-  with ScreenIo = WithoutAltEscape {} {
+fn run_view(paths: Paths, edit state: State, screen: terminal.Screen) -> ui.Ending {
+  with ScreenIo = screen.io(),
+      ScreenIo = BackloggedScreen { screen },
+      ScreenIo = WithoutAltEscape {} {
     ui.run(edit state, screen_options, (edit draft, edit provider) => with ui.View = edit provider {
       view.show(edit draft.app)
       reload_if_asked(paths, edit draft)
@@ -133,10 +137,10 @@ fn run_view(paths: Paths, edit state: State) -> ui.Ending {
   }
 }
 
-// Runs the view until it ends or a signal arrives.
-fn show(paths: Paths, edit state: State, signals: SignalQueue) -> ui.Ending {
-  (ending, received) = terminal.full_screen(time_to_stop, screen => with ScreenIo = screen.io() {
-    tasks.cancel_when(() => run_view(paths, edit state), () => exit_by(signals.next()))
+// Runs `f` on the full screen, and cancels it if a signal arrives.
+fn on_screen(signals: SignalQueue, f: fn(terminal.Screen) -> ui.Ending) -> ui.Ending {
+  (ending, received) = terminal.full_screen(time_to_stop, screen => {
+    tasks.cancel_when(() => f(screen), () => exit_by(signals.next()))
   }) catch e {
     fail Failure { message: "can't use the terminal: {e}" }
   }
@@ -150,36 +154,59 @@ fn exit_by(received: SignalKind?) {
   if received is some(signal) { Signals.exit_with_signal(signal) }
 }
 
-// Fails unless the diagram's own file is up to date, and says where the diagram went instead.
-fn save_or_rescue(paths: Paths, edit state: State) {
-  if not state.app.is_unsaved { return }
+// Neither the signal that ended the view nor a second one can cut `f` short.
+fn despite_signals(f: fn()) {
+  sockets.ignore_signals([:int], () => tasks.uncanceled(forever, f))
+}
+
+// Says why the last save failed, and where the diagram went instead.
+type LastSave = done | rescued(message: Text) | unwritten(message: Text)
+
+fn save_or_rescue(paths: Paths, edit state: State) -> LastSave {
+  if not state.app.is_unsaved { return :done }
 
   save(paths, edit state) catch unsaved {
-    diagram = state.app.sheet.diagram
-    path = files.rescue(paths.name, diagram) catch unrescued {
-      Console.print(saved.encode(diagram))
-      fail Failure {
-        message: "can't save the diagram ({unsaved}) or rescue it ({unrescued}), "
-          + "so it's printed above",
-      }
+    path = files.rescue(paths.name, state.app.sheet.diagram) catch unrescued {
+      return :unwritten("can't save the diagram ({unsaved}) or rescue it ({unrescued})")
     }
 
-    fail Failure { message: "can't save the diagram ({unsaved}), so it's in {path.display()}" }
+    return :rescued("can't save the diagram ({unsaved}), so it's in {path.display()}")
+  }
+
+  :done
+}
+
+// Fails unless the diagram's own file is up to date.
+fn LastSave.report(self, diagram: Diagram) {
+  match self {
+    :done => {}
+    :rescued(message) => fail Failure { message }
+    :unwritten(message) => {
+      Console.print(saved.encode(diagram))
+      fail Failure { message: "{message}, so it's printed above" }
+    }
   }
 }
 
 pub fn run(paths: Paths) -> ui.Ending {
   (file, diagram) = files.open(paths.diagram)
   var state = State { app: App.new(paths.diagram.display(), diagram), file }
+  var last_save = LastSave.done
 
   // The signals are caught to the very end, so that a second one can't cut a rescue short.
   sockets.receive_signals(ending_signals, signals => {
-    ending = show(paths, edit state, signals) catch e {
-      save_or_rescue(paths, edit state)
+    // The last save comes before the screen is put back, which a stalled terminal can hold up.
+    ending = on_screen(signals, screen => with Backlog = Unsent {} {
+      view_ending = run_view(paths, edit state, screen)
+      despite_signals(() => last_save = save_or_rescue(paths, edit state))
+      backlog.write_out()
+      view_ending
+    }) catch e {
+      last_save.report(state.app.sheet.diagram)
       fail e
     }
 
-    save_or_rescue(paths, edit state)
+    last_save.report(state.app.sheet.diagram)
     ending
   })
 }

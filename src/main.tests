@@ -1260,3 +1260,18 @@ test "a save that's written and then fails is still mine to replace" with scenar
     expect quit(app) == 0 and saved_diagram(name).node_named("two") is not none
   })
 }
+
+test "a second signal doesn't cut the last save or the rescue short" with scenarios {
+  (kind, exit_code) = each((unix.SignalKind.int, 130), (:term, 143), (:hup, 129))
+  with_shop(() => {
+    app = open_with_conflict()
+    scenarios.set_disk_fault(:slow(500ms))
+    for _ in 0..2 {
+      app.signal(kind)
+      wait(300ms)
+    }
+
+    expect app.wait_for_exit(10s) == exit_code
+    expect saved_diagram("shop.rescue.json") == shop_with_queue("audit")
+  })
+}

@@ -47,13 +47,13 @@ def check_rescue(stall, step, kind):
         assert editor.process.wait(60) == -kind and editor.file.read_text() == theirs, editor.file
 
 
-def check_save(step):
+def check_save(last_key):
     """An edit is saved without waiting for the terminal, or for a signal."""
-    with Editor(f"save-{step}", DIAGRAM) as editor:
+    with Editor(f"save-{last_key.hex()}", DIAGRAM) as editor:
         editor.wait_for(b"quit")
         stop_output(editor)
-        editor.type(b"juspare\r")
-        LAST_STEPS[step](editor)
+        # One write, since no more keys are read while a frame is waiting.
+        editor.type(b"juspare\r" + last_key)
         expect_spare(editor.file)
 
 
@@ -72,14 +72,27 @@ def check_recovery(stall):
         assert editor.process.wait(60) == -signal.SIGTERM
 
 
+def check_no_signal(stall):
+    """A stall that passes does no harm, though saves were tried all through it."""
+    with Editor(f"{stall.__name__}-passing", DIAGRAM) as editor:
+        theirs = editor.add_unsaved_spare()
+        stall(editor)
+        editor.file.write_text(theirs.strip())
+        editor.type(b"q")
+        expect_spare(editor.file)
+        termios.tcflow(editor.terminal, termios.TCOON)
+        editor.wait_for(b"\x1b[?1049l")
+        assert editor.process.wait(60) == 0
+
+
 STALLS = [fill_buffer, stop_output]
 
 # The terminal's library catches SIGTERM and its like, and only the editor catches SIGUSR1.
 endings = list(itertools.product(LAST_STEPS, [signal.SIGTERM, signal.SIGUSR1]))
 endings += [("nothing", kind) for kind in [signal.SIGHUP, signal.SIGINT, signal.SIGQUIT]]
 cases = [(check_rescue, [stall, *ending]) for stall in STALLS for ending in endings]
-cases += [(check_save, [step]) for step in LAST_STEPS]
-cases += [(check_recovery, [stall]) for stall in STALLS]
+cases += [(check_save, [key]) for key in [b"", b"v", b"q", b"\x03", b"\x1a"]]
+cases += [(check, [stall]) for check in [check_recovery, check_no_signal] for stall in STALLS]
 
 # With its terminal stalled, the program takes 12 s to end, so the cases run side by side.
 with multiprocessing.get_context("fork").Pool(len(cases)) as pool:
