@@ -4,7 +4,7 @@ import os
 import signal
 import time
 
-from terminals import Editor, expect_spare, fan
+from terminals import Editor, expect_spare, fan, run_cases
 
 
 def close(editor):
@@ -15,6 +15,16 @@ def close(editor):
 def terminate(editor):
     editor.process.terminate()
     return -signal.SIGTERM
+
+
+def close_quietly(editor):
+    """No SIGHUP comes, as under a shell that doesn't pass it on."""
+    return close(editor)
+
+
+def send_usr1(editor):
+    editor.process.send_signal(signal.SIGUSR1)
+    return -signal.SIGUSR1
 
 
 def check_large(end):
@@ -30,5 +40,27 @@ def check_large(end):
         assert editor.process.wait(60) == status and editor.file.read_text() == theirs
 
 
-for end in [close, terminate]:
-    check_large(end)
+# Each key is quick, but a whole burst would take far more than five seconds.
+BURSTS = {"edits": b"lux\r" + b"zy" * 1000, "tables": b"vq" * 1000, "exports": b"e" * 2000, "typing": b"kt" + b"x" * 2000}
+
+
+def check_burst(burst, end, can_save):
+    name = f"{burst}-{end.__name__}-{can_save}"
+    with Editor(name, fan(queues=200, samples=10_000), gets_hangup=end != close_quietly) as editor:
+        if can_save:
+            # The save's timer gets no turn between keys that arrive together.
+            editor.wait_for(b"quit")
+            editor.type(b"juspare\r" + BURSTS[burst])
+        else:
+            editor.add_unsaved_spare()
+            editor.type(BURSTS[burst])
+        time.sleep(2)
+        status = end(editor)
+        expect_spare(editor.file if can_save else editor.rescue)
+        assert editor.process.wait(60) == status and editor.rescue.exists() != can_save, name
+
+
+cases = [(check_large, [end]) for end in [close, terminate]]
+cases += [(check_burst, [burst, terminate, True]) for burst in BURSTS]
+cases += [(check_burst, ["edits", end, can_save]) for end in [close, close_quietly, send_usr1] for can_save in [True, False]]
+run_cases(cases, at_once=2)

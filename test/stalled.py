@@ -1,12 +1,11 @@
 #!/usr/bin/env python3
 """Ends the built program while its terminal takes no output, as when an ssh link hangs."""
 import itertools
-import multiprocessing
 import signal
 import termios
 import time
 
-from terminals import Editor, expect_spare, fan
+from terminals import Editor, expect_spare, fan, run_cases
 
 DIAGRAM = fan(queues=10, samples=30)
 
@@ -95,10 +94,4 @@ cases += [(check_save, [key]) for key in [b"", b"v", b"q", b"\x03", b"\x1a"]]
 cases += [(check, [stall]) for check in [check_recovery, check_no_signal] for stall in STALLS]
 
 # With its terminal stalled, the program takes 12 s to end, so the cases run side by side.
-with multiprocessing.get_context("fork").Pool(len(cases)) as pool:
-    results = [pool.apply_async(check, arguments) for check, arguments in cases]
-    for result in results:
-        result.wait()
-    print(f"{sum(result.successful() for result in results)} of {len(cases)} cases passed")
-    for result in results:
-        result.get()
+run_cases(cases, at_once=len(cases))

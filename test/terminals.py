@@ -1,6 +1,7 @@
 """Runs the built program on a real terminal, for the scripts that stall it, flood it or close it."""
 import fcntl
 import json
+import multiprocessing
 import os
 import pty
 import select
@@ -26,7 +27,7 @@ def fan(queues, samples):
 class Editor:
     """Use it in a `with`, which kills the program if it's still running at the end."""
 
-    def __init__(self, name, diagram):
+    def __init__(self, name, diagram, gets_hangup=True):
         self.file, self.rescue = Path(f"{name}.json"), Path(f"{name}.rescue.json")
         self.file.write_text(diagram)
         self.keyboard, self.terminal = pty.openpty()
@@ -37,7 +38,7 @@ class Editor:
             stdout=self.terminal,
             stderr=self.terminal,
             start_new_session=True,
-            preexec_fn=lambda: fcntl.ioctl(0, termios.TIOCSCTTY, 0),
+            preexec_fn=(lambda: fcntl.ioctl(0, termios.TIOCSCTTY, 0)) if gets_hangup else None,
         )
 
     def __enter__(self):
@@ -65,6 +66,17 @@ class Editor:
         self.type(b"juspare\r")
         self.wait_for(b"Not saved")
         return theirs
+
+
+def run_cases(cases, at_once):
+    """Runs each (function, arguments) in another process, and fails if any does."""
+    with multiprocessing.get_context("fork").Pool(at_once) as pool:
+        results = [pool.apply_async(check, arguments) for check, arguments in cases]
+        for result in results:
+            result.wait()
+    print(f"{sum(result.successful() for result in results)} of {len(cases)} cases passed")
+    for result in results:
+        result.get()
 
 
 def expect_spare(path):
