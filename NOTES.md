@@ -15,7 +15,7 @@ None.
 7. My diagram isn't lost, and a file that can't be read, or that someone else has changed, isn't
    overwritten. Nor is one that they've removed brought back. So `R` never replaces an unsaved diagram until that's in a rescue file.
 8. If the editor gets the chance to finish, and either file can be written, my latest diagram is in
-   its own file or in a rescue file. A stalled terminal never takes that chance away.
+   its own file or in a rescue file. A stalled terminal or waiting keys never take that chance away.
 9. A rescue never replaces an existing file.
 10. A promise is called kept just when its sample reaches exactly its queues, with its copies, and
     meets no loop. `--check` never exits with 0 while one is broken.

@@ -4,7 +4,7 @@ import screen_io { ScreenIo }
 import sockets { SignalQueue }
 import tasks
 import terminal
-import unix { SignalKind }
+import unix { SignalKind, Terminal }
 import extra/term_ui as ui
 import ./alt_escape { WithoutAltEscape }
 import ./app { App, Notice }
@@ -93,15 +93,9 @@ fn reload_if_asked(paths: Paths, edit state: State) {
 }
 
 // Editing goes on after a save fails, and the save is tried again.
-fn write_files(paths: Paths, edit state: State) {
-  // The timer won't run while Ctrl-Z has the program stopped.
-  var is_suspending = false
-  ui.intercept_keys(event => {
-    is_suspending = event is :key(:char('z'), :ctrl)
-    false
-  })
-
-  // An export needs the diagram to have a file, so a new one's first save can't wait either.
+fn write_files(paths: Paths, edit state: State, is_suspending: Bool) {
+  // The timer won't run while Ctrl-Z has the program stopped, and an export needs the diagram to
+  // have a file.
   is_urgent = is_suspending or (state.app.wants_export and state.file.is_new)
   if state.app.is_unsaved and (ui.every("save", save_interval) or is_urgent) {
     save(paths, edit state) catch e { state.app.save_problem = "{e}" }
@@ -125,14 +119,43 @@ fn write_files(paths: Paths, edit state: State) {
   }
 }
 
+// Returns true if a signal has arrived or the terminal has closed.
+fn is_stopped(signals: SignalQueue) -> Bool {
+  received = signals.next(wait: 0s)
+  exit_by(received)
+  received is not none or tasks.is_canceled() or not Terminal.is_terminal(:output)
+}
+
+fn run_pass(paths: Paths, edit state: State, signals: SignalQueue) {
+  var is_suspending = false
+  ui.intercept_keys(event => {
+    is_suspending = event is :key(:char('z'), :ctrl)
+
+    // The library would work through all the keys that it has read, and use up the time to stop.
+    if not is_stopped(signals) { return false }
+    ui.quit()
+    true
+  })
+
+  view.show(edit state.app)
+  reload_if_asked(paths, edit state)
+  write_files(paths, edit state, is_suspending)
+}
+
 fn run_view(paths: Paths, edit state: State, screen: terminal.Screen) -> ui.Ending {
   with ScreenIo = screen.io(),
       ScreenIo = BackloggedScreen { screen },
       ScreenIo = WithoutAltEscape {} {
-    ui.run(edit state, screen_options, (edit draft, edit provider) => with ui.View = edit provider {
-      view.show(edit draft.app)
-      reload_if_asked(paths, edit draft)
-      write_files(paths, edit draft)
+    // A cancel can take a key to reach the view, so that has its own queue. SIGXCPU is left out,
+    // since only the innermost queue would get it, and it then wouldn't cancel an idle view.
+    sockets.receive_signals(ending_signals.filter(kind => kind != :xcpu), signals => {
+      ui.run(
+        edit state,
+        screen_options,
+        (edit draft, edit provider) => with ui.View = edit provider {
+          run_pass(paths, edit draft, signals)
+        },
+      )
     })
   }
 }
