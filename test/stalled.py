@@ -1,6 +1,7 @@
 #!/usr/bin/env python3
 """Ends the built program while its terminal takes no output, as when an ssh link hangs."""
 import itertools
+import os
 import signal
 import termios
 import time
@@ -84,6 +85,22 @@ def check_no_signal(stall):
         assert editor.process.wait(60) == 0
 
 
+def check_resumed():
+    """The terminal stalls between Ctrl-Z and fg."""
+    with Editor("resumed", DIAGRAM, shell=["bash", "-mc", '"$0" "$1"; read; fg >/dev/null 2>&1']) as editor:
+        editor.add_unsaved_spare()
+        job = os.tcgetpgrp(editor.keyboard)
+        editor.type(b"\x1a")
+        assert b"\x1b[?1049l" in editor.wait_for(b"Stopped")
+        stop_output(editor)
+        editor.type(b"\n")
+        time.sleep(1)
+        os.killpg(job, signal.SIGTERM)
+        expect_spare(editor.rescue)
+        termios.tcflow(editor.terminal, termios.TCOON)
+        assert editor.process.wait(60) == 128 + signal.SIGTERM
+
+
 STALLS = [fill_buffer, stop_output]
 
 # The terminal's library catches SIGTERM and its like, and only the editor catches SIGUSR1.
@@ -92,6 +109,7 @@ endings += [("nothing", kind) for kind in [signal.SIGHUP, signal.SIGINT, signal.
 cases = [(check_rescue, [stall, *ending]) for stall in STALLS for ending in endings]
 cases += [(check_save, [key]) for key in [b"", b"v", b"q", b"\x03", b"\x1a"]]
 cases += [(check, [stall]) for check in [check_recovery, check_no_signal] for stall in STALLS]
+cases += [(check_resumed, [])]
 
 # With its terminal stalled, the program takes 12 s to end, so the cases run side by side.
 run_cases(cases, at_once=len(cases))

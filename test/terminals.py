@@ -27,13 +27,13 @@ def fan(queues, samples):
 class Editor:
     """Use it in a `with`, which kills the program if it's still running at the end."""
 
-    def __init__(self, name, diagram, gets_hangup=True):
+    def __init__(self, name, diagram, gets_hangup=True, shell=()):
         self.file, self.rescue = Path(f"{name}.json"), Path(f"{name}.rescue.json")
         self.file.write_text(diagram)
         self.keyboard, self.terminal = pty.openpty()
         termios.tcsetwinsize(self.terminal, (24, 80))
         self.process = subprocess.Popen(
-            [os.environ["PROGRAM"], self.file],
+            [*shell, os.environ["PROGRAM"], self.file],
             stdin=self.terminal,
             stdout=self.terminal,
             stderr=self.terminal,
