@@ -4,6 +4,7 @@
 import screen_io { ScreenIo }
 import system { Stdout }
 import terminal { Screen }
+import unix { InputMode, Terminal }
 
 pub shared port Backlog = Unsent { add, bytes, mark_sent }
 
@@ -27,12 +28,31 @@ fn send() -> Bool {
   sent == bytes.size
 }
 
+fn write_blocking() {
+  bytes = Backlog.bytes()
+  Stdout.write(bytes)
+  _ = Stdout.flush()
+  Backlog.mark_sent(bytes.size)
+}
+
 data BackloggedStdout {}
 
 BackloggedStdout is Stdout {
   forward flush, write_unbuffered
 
   fn write(self, data: [u8]) { Backlog.add(data) }
+}
+
+// The shell has to get its screen back before the program stops.
+data FlushAtStop {}
+
+FlushAtStop is Terminal {
+  forward is_terminal, size, set_exit_sequence, redirect_output, restore_output
+
+  fn set_input_mode(self, mode: InputMode) -> Terminal.set_input_mode {
+    if mode is :stopped { write_blocking() }
+    Terminal.set_input_mode(mode)
+  }
 }
 
 // The screen around it, which has to be `screen.io()`, but with its output in the backlog.
@@ -59,11 +79,20 @@ pub BackloggedScreen is ScreenIo {
 
   // This has to write before it stops, so it first waits to see that the terminal takes output.
   fn suspend(self) -> ScreenIo.suspend {
-    if send() { ScreenIo.suspend() } else { :canceled }
+    if not send() { return :canceled }
+    with Terminal = FlushAtStop {} { suspend_with_backlog(@screen) }
   }
+}
+
+fn suspend_with_backlog(screen: Screen) -> ScreenIo.suspend {
+  with Stdout = BackloggedStdout {} {
+    screen.suspend() catch _ { return :unavailable }
+  }
+
+  :resumed
 }
 
 // Writes what's left, even in a canceled task. This may block for ever, so it comes last.
 pub fn write_out() {
-  if not send() { Stdout.write(Backlog.bytes()) }
+  if not send() { write_blocking() }
 }
