@@ -12,10 +12,12 @@ None.
 5. The exported picture and tables say just what the diagram says: every arrow can be followed from
    its box to its target, with its whole label.
 6. An edit never leaves an arrow dangling, or pointing at a different box.
-7. My diagram isn't lost, and a file that can't be read, or that someone else has changed, isn't
-   overwritten. Nor is one that they've removed brought back. So `R` never replaces an unsaved diagram until that's in a rescue file.
+7. My diagram isn't lost, so `R` never replaces an unsaved one until that's in a rescue file. The
+   editor never replaces a version of the file that it hasn't read or written, or brings back a file
+   that another program removed. A file that can't be read isn't overwritten.
 8. If the editor gets the chance to finish, and either file can be written, my latest diagram is in
-   its own file or in a rescue file. A stalled terminal or waiting keys never take that chance away.
+   its own file or in a rescue file. A stalled terminal or waiting keys never take that chance
+   away.
 9. A rescue never replaces an existing file.
 10. A promise is called kept just when its sample reaches exactly its queues, with its copies, and
     meets no loop. `--check` never exits with 0 while one is broken.
@@ -91,3 +93,10 @@ The owner has settled these:
 - The two spellings of `é` differ, because a broker compares bytes.
 - Joiners and variation selectors are refused, in a name and in a word.
 - An export through a link into another folder is refused.
+- A working folder that's been removed and made again needs a fresh start.
+- `R` doesn't rescue work that was saved and then overwritten by another program.
+- Only `R`'s own message names its rescue file. It isn't named again on the way out.
+- An export to a pipe that nobody reads can lose the last edit.
+- Diagrams with one name, in different folders, share a default export.
+- A queue can be named `(no queue)` or `(a loop)`.
+- A long paste is slow if the terminal doesn't mark it as a paste.

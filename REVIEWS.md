@@ -1,4 +1,7 @@
 # Reviews
+Nothing below is open. Of the first review, bugs 1 and 2 and question 2 are fixed. Of the second, both
+bugs and question 1 are fixed. The owner has settled that all the rest stays as it is, and NOTES.md
+lists it.
 
 ## 2027-01-08, of c4fe6b7
 Three bugs, all about files that change while the editor is open. I found none in routing, copies or
