@@ -353,7 +353,16 @@ test "however and whenever I leave, the file is what it would be had I waited" (
     open("patient.json").type_text(keys)
 
     app = open("shop.json")
+    before = app.terminal_output()
     app.type_text(keys)
+
+    // A signal drops the keys that are still waiting. Their frame, if any, shows that none is.
+    if way is :signal(_) {
+      for _ in 0..100 {
+        if app.terminal_output() == before { wait(1ms) }
+      }
+    }
+
     wait(Duration.from_ms(1 + rng.below(300)))
     leave(app, way)
     wait(1s)
