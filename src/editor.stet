@@ -3,7 +3,7 @@ import io
 import screen_io { ScreenIo }
 import sockets { SignalQueue }
 import tasks
-import terminal
+import terminal { Screen }
 import unix { SignalKind, Terminal }
 import extra/term_ui as ui
 import ./alt_escape { WithoutAltEscape }
@@ -142,28 +142,23 @@ fn run_pass(paths: Paths, edit state: State, signals: SignalQueue) {
   write_files(paths, edit state, is_suspending)
 }
 
-fn run_view(paths: Paths, edit state: State, screen: terminal.Screen) -> ui.Ending {
+fn run_view(paths: Paths, edit state: State, screen: Screen, signals: SignalQueue) -> ui.Ending {
   with ScreenIo = screen.io(),
       ScreenIo = BackloggedScreen { screen },
       ScreenIo = WithoutAltEscape {} {
-    // A cancel can take a key to reach the view, so that has its own queue. SIGXCPU is left out,
-    // since only the innermost queue would get it, and it then wouldn't cancel an idle view.
-    sockets.receive_signals(ending_signals.filter(kind => kind != :xcpu), signals => {
-      ui.run(
-        edit state,
-        screen_options,
-        (edit draft, edit provider) => with ui.View = edit provider {
-          run_pass(paths, edit draft, signals)
-        },
-      )
+    ui.run(edit state, screen_options, (edit draft, edit provider) => with ui.View = edit provider {
+      run_pass(paths, edit draft, signals)
     })
   }
 }
 
-// Runs `f` on the full screen, and cancels it if a signal arrives.
-fn on_screen(signals: SignalQueue, f: fn(terminal.Screen) -> ui.Ending) -> ui.Ending {
+// Runs `f` on the full screen, and cancels it at a signal, unless `f` reads that first.
+fn on_screen(f: fn(Screen, SignalQueue) -> ui.Ending) -> ui.Ending {
   (ending, received) = terminal.full_screen(time_to_stop, screen => {
-    tasks.cancel_when(() => f(screen), () => exit_by(signals.next()))
+    // A queue outside the full screen wouldn't get the signals that that catches.
+    sockets.receive_signals(ending_signals, signals => {
+      tasks.cancel_when(() => f(screen, signals), () => exit_by(signals.next()))
+    })
   }) catch e {
     fail Failure { message: "can't use the terminal: {e}" }
   }
@@ -217,10 +212,10 @@ pub fn run(paths: Paths) -> ui.Ending {
   var last_save = LastSave.done
 
   // The signals are caught to the very end, so that a second one can't cut a rescue short.
-  sockets.receive_signals(ending_signals, signals => {
+  sockets.receive_signals(ending_signals, _ => {
     // The last save comes before the screen is put back, which a stalled terminal can hold up.
-    ending = on_screen(signals, screen => with Backlog = Unsent {} {
-      view_ending = run_view(paths, edit state, screen)
+    ending = on_screen((screen, signals) => with Backlog = Unsent {} {
+      view_ending = run_view(paths, edit state, screen, signals)
       despite_signals(() => last_save = save_or_rescue(paths, edit state))
       backlog.write_out()
       view_ending

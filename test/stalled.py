@@ -36,8 +36,8 @@ LAST_STEPS = {
 }
 
 
-def check_rescue(stall, step, kind):
-    with Editor(f"{stall.__name__}-{step}-{kind.name}", DIAGRAM) as editor:
+def check_rescue(stall, step, kind, shell=()):
+    with Editor(f"{stall.__name__}-{step}-{kind.name}", DIAGRAM, shell=shell) as editor:
         theirs = editor.add_unsaved_spare()
         stall(editor)
         LAST_STEPS[step](editor)
@@ -110,6 +110,9 @@ cases = [(check_rescue, [stall, *ending]) for stall in STALLS for ending in endi
 cases += [(check_save, [key]) for key in [b"", b"v", b"q", b"\x03", b"\x1a"]]
 cases += [(check, [stall]) for check in [check_recovery, check_no_signal] for stall in STALLS]
 cases += [(check_resumed, [])]
+
+# The library also leaves a signal to the editor if it was ignored at startup, as after a script's &.
+cases += [(check_rescue, [stop_output, "frame", signal.SIGINT, ["sh", "-c", 'trap "" INT; exec "$0" "$1"']])]
 
 # With its terminal stalled, the program takes 12 s to end, so the cases run side by side.
 run_cases(cases, at_once=len(cases))
