@@ -5,104 +5,86 @@ import random
 import sim
 import tasks
 import unix
-import extra/tui
 import server/scenarios {
   CommandResult, HostProcess, becomes_true, check_all_or_nothing, read_file, run_command,
   start_command, write_file, main_host, wait,
 }
 import ./diagram { Diagram, Place }
 import ./file_model { FileModel }
+import ./main_tests/machine {
+  add_queue, all_files, example, example_file, example_with, open, open_with_conflict, press, quit,
+  relabeled, relabeled_file, remove_file, saved_diagram, screen, type_separately, with_example,
+  with_files,
+}
 import ./report
 import ./saved
 import ./sketches { add_promise, promised_shop, shop, sketch, tangle, with_promises }
 import ./topics
 
-fn with_shop(scene: fn()) {
-  scenarios.run(main, autostart: false, files: [("shop.json", saved.encode(shop()))], scene)
-}
-
-fn screen(app: HostProcess) -> Text {
-  var pane = tui.Pane.new(80, 24, 0)
-  _ = pane.push(app.terminal_output().bytes)
-  pane.frame(0).text()
-}
-
-// Types the keys, and waits for the screen to show the text.
-fn press(app: HostProcess, keys: Str, expected: Str) {
-  app.type_text(keys)
-  expect becomes_true(10s, () => screen(app).contains(expected))
-}
-
-fn open(arguments: Str) -> HostProcess {
-  app = start_command(arguments, has_terminal: true)
-  press(app, "", "quit")
-  app
-}
-
 test "--export writes the document, under the diagram's name unless it's given one" with scenarios {
-  with_shop(() => {
-    expect run_command("shop.json --export") == CommandResult {}
-    expect run_command("shop.json --export --out doc.txt") == CommandResult {}
-    expect read_file("shop.routing.txt") == report.document(shop())
-    expect read_file("doc.txt") == report.document(shop())
+  with_example(() => {
+    expect run_command("d.json --export") == CommandResult {}
+    expect run_command("d.json --export --out doc.txt") == CommandResult {}
+    expect read_file("d.routing.txt") == report.document(example())
+    expect read_file("doc.txt") == report.document(example())
   })
 }
 
 test "a diagram in another folder is exported to the working folder" with scenarios {
-  scenarios.run(main, autostart: false, files: [("docs/shop.json", saved.encode(shop()))], () => {
-    expect run_command("docs/shop.json --export") == CommandResult {}
-    expect read_file("shop.routing.txt") == report.document(shop())
+  with_files([("docs/d.json", example_file)], () => {
+    expect run_command("docs/d.json --export") == CommandResult {}
+    expect read_file("d.routing.txt") == report.document(example())
   })
 }
 
 test "--check passes until the diagram changes" with scenarios {
-  with_shop(() => {
-    expect run_command("shop.json --check").exit_code == 2
-    expect run_command("shop.json --export") == CommandResult {}
-    expect run_command("shop.json --check") == CommandResult {}
+  with_example(() => {
+    expect run_command("d.json --check").exit_code == 2
+    expect run_command("d.json --export") == CommandResult {}
+    expect run_command("d.json --check") == CommandResult {}
 
-    write_file("shop.routing.txt", report.document(shop()).replace("\n", "\r\n"))
-    expect run_command("shop.json --check") == CommandResult {}
+    write_file("d.routing.txt", report.document(example()).replace("\n", "\r\n"))
+    expect run_command("d.json --check") == CommandResult {}
 
-    write_file("shop.json", saved.encode(shop()).replace("login", "logout"))
-    stale = run_command("shop.json --check")
+    write_file("d.json", example_file.replace("login", "logout"))
+    stale = run_command("d.json --check")
     expect stale.exit_code == 1 and stale.stderr.contains("isn't in step")
   })
 }
 
 test "an export can't overwrite the diagram" with scenarios {
-  with_shop(() => {
-    expect run_command("shop.json --export --out ./shop.json") == CommandResult {
+  with_example(() => {
+    expect run_command("d.json --export --out ./d.json") == CommandResult {
       exit_code: 2,
       stderr: "routemap: the export would overwrite the diagram\n",
     }
 
-    expect read_file("shop.json") == saved.encode(shop())
+    expect read_file("d.json") == example_file
   })
 }
 
 test "whatever fails, the document is whole or isn't there" with scenarios {
-  with_shop(() => check_all_or_nothing("shop.json --export"))
+  with_example(() => check_all_or_nothing("d.json --export"))
 }
 
 test "a diagram that's missing or wrong isn't exported" with scenarios {
-  with_shop(() => {
-    write_file("bad.json", saved.encode(shop()).replace(`"to": "billing"`, `"to": "bills"`))
+  with_example(() => {
+    write_file("bad.json", example_file.replace(`"to": "billing"`, `"to": "bills"`))
     expect run_command("bad.json --export") == CommandResult {
       exit_code: 2,
       stderr: "routemap: that file isn't a diagram: arrows[2]: no box is named \"bills\"\n",
     }
 
     expect run_command("missing.json --export").exit_code == 2
-    expect run_command("shop.json --export --check").exit_code == 2
+    expect run_command("d.json --export --check").exit_code == 2
     expect read_file("bad.routing.txt") is none and read_file("missing.routing.txt") is none
   })
 }
 
 test "q quits, and Ctrl-C isn't a success" with scenarios {
-  with_shop(() => {
+  with_example(() => {
     for (key, exit_code) in [("q", 0), ("\x03", 130)] {
-      app = open("shop.json")
+      app = open("d.json")
       app.type_text(key)
       expect app.wait_for_exit(10s) == exit_code
     }
@@ -110,29 +92,22 @@ test "q quits, and Ctrl-C isn't a success" with scenarios {
 }
 
 test "the terminal is put back after SIGTERM" with scenarios {
-  with_shop(() => {
-    app = open("shop.json")
+  with_example(() => {
+    app = open("d.json")
     app.signal(:term)
     expect app.wait_for_exit(10s) == 143 and app.terminal_output().contains("\x1b[?1049l")
   })
 }
 
 test "it says so if there's no terminal" with scenarios {
-  with_shop(() => {
-    result = run_command("shop.json")
+  with_example(() => {
+    result = run_command("d.json")
     expect result.exit_code == 2 and result.stderr.contains("can't use the terminal")
   })
 }
 
-fn saved_diagram(path: Str) -> Diagram { saved.decode(read_file(path) else panic("it's missing")) }
-
-fn quit(app: HostProcess) -> Int? {
-  app.type_text("q")
-  app.wait_for_exit(10s)
-}
-
 test "a new diagram is drawn, saved and exported" with scenarios {
-  with_shop(() => {
+  with_example(() => {
     app = open("new.json")
     press(app, "pweb\rhit.home\rlulog\rhal\rhit.*\re", "Exported to ./new.routing.txt")
     expect quit(app) == 0
@@ -143,7 +118,7 @@ test "a new diagram is drawn, saved and exported" with scenarios {
 }
 
 test "an export can't take the place of a diagram that hasn't been saved yet" with scenarios {
-  with_shop(() => {
+  with_example(() => {
     app = open("new.json --out ./new.json")
     press(app, "e", "Not exported: the export would overwrite the diagram")
     press(app, "ulog\r", "log gets")
@@ -152,7 +127,7 @@ test "an export can't take the place of a diagram that hasn't been saved yet" wi
 }
 
 test "just looking writes nothing" with scenarios {
-  with_shop(() => {
+  with_example(() => {
     by_hand = `{"boxes": [], "arrows": []}`
     write_file("hand.json", by_hand)
     expect quit(open("hand.json")) == 0 and read_file("hand.json") == by_hand
@@ -162,7 +137,7 @@ test "just looking writes nothing" with scenarios {
 
 test "a topic that a file lists twice has one row, and looking leaves the file alone"
     with scenarios {
-  with_shop(() => {
+  with_example(() => {
     by_hand = saved.encode(sketch(["publisher p 0 0 t u again", "queue q 1 0", "p > q *"]))
       .replace("again", "t")
     write_file("twice.json", by_hand)
@@ -191,7 +166,7 @@ test "a topic that a file lists twice has one row, and looking leaves the file a
 }
 
 test "a file that isn't a diagram is left alone" with scenarios {
-  with_shop(() => {
+  with_example(() => {
     write_file("list.txt", "milk")
     expect start_command("list.txt", has_terminal: true).wait_for_exit(10s) == 2
     expect read_file("list.txt") == "milk"
@@ -199,57 +174,57 @@ test "a file that isn't a diagram is left alone" with scenarios {
 }
 
 test "a change is saved at a hangup, and soon enough for a kill a second later" with scenarios {
-  with_shop(() => {
-    first = open("shop.json")
+  with_example(() => {
+    first = open("d.json")
     press(first, "juone\r", "one gets")
     first.signal(:hup)
-    expect first.wait_for_exit(10s) == 129 and saved_diagram("shop.json").nodes.size == 7
+    expect first.wait_for_exit(10s) == 129 and saved_diagram("d.json").nodes.size == 7
 
-    second = open("shop.json")
+    second = open("d.json")
     press(second, "jjutwo\r", "two gets")
     wait(1s)
     second.signal(:kill)
-    expect saved_diagram("shop.json").nodes.size == 8
+    expect saved_diagram("d.json").nodes.size == 8
   })
 }
 
 test "of two editors that change one file at once, one saves, and the other rescues its diagram"
     with scenarios {
-  with_shop(() => {
-    apps = [open("shop.json"), open("shop.json")]
+  with_example(() => {
+    apps = [open("d.json"), open("d.json")]
     exit_codes = tasks.map_index(2, at => {
-      apps[at].type_text("jufrom {at}\r")
+      apps[at].type_text(add_queue("from {at}"))
       wait(1s)
       quit(apps[at])
     })
 
     (winner, loser) = if exit_codes[0] == 0 { (0, 1) } else { (1, 0) }
     expect exit_codes[winner] == 0 and exit_codes[loser] == 2
-    expect saved_diagram("shop.json").nodes[6].name == "from {winner}"
+    expect saved_diagram("d.json").nodes[6].name == "from {winner}"
     expect apps[loser].terminal_output().contains("Not saved: another program has changed the file")
-    expect saved_diagram("shop.rescue.json") == shop_with_queue("from {loser}")
+    expect saved_diagram("d.rescue.json") == example_with("from {loser}")
   })
 }
 
 test "a full disk is reported, and the save is made once there's room" with scenarios {
-  with_shop(() => {
-    app = open("shop.json")
+  with_example(() => {
+    app = open("d.json")
     main_host().edit_disk(disk => disk.free_bytes = 0)
     press(app, "julate\r", "Not saved")
     press(app, "e", "Not exported")
-    expect saved_diagram("shop.json") == shop()
+    expect saved_diagram("d.json") == example()
 
     main_host().edit_disk(disk => disk.free_bytes = 1 << 30)
     expect becomes_true(10s, () => not screen(app).contains("Not saved"))
-    expect saved_diagram("shop.json").nodes.size == 7
-    expect quit(app) == 0 and read_file("shop.rescue.json") is none
+    expect saved_diagram("d.json").nodes.size == 7
+    expect quit(app) == 0 and read_file("d.rescue.json") is none
   })
 }
 
 test "whatever fails, the file holds a whole diagram, and a clean exit means it's the last"
     with scenarios {
-  with_shop(() => {
-    app = open("shop.json")
+  with_example(() => {
+    app = open("d.json")
     exit_code = simulate(() => {
       app.type_text("juone\r")
       wait(1s)
@@ -257,19 +232,19 @@ test "whatever fails, the file holds a whole diagram, and a clean exit means it'
       app.wait_for_exit(1m)
     })
 
-    size = saved_diagram("shop.json").nodes.size
+    size = saved_diagram("d.json").nodes.size
     expect if exit_code == 0 { size == 8 } else { 6 <= size <= 8 }
   })
 }
 
 test "e doesn't put an old diagram back in the document after a pull" with scenarios {
-  with_shop(() => {
-    app = open("shop.json")
-    write_file("shop.json", saved.encode(shop()).replace("billing", "invoices"))
-    expect run_command("shop.json --export") == CommandResult {}
+  with_example(() => {
+    app = open("d.json")
+    write_file("d.json", relabeled_file())
+    expect run_command("d.json --export") == CommandResult {}
     app.type_text("e")
     wait(1s)
-    expect run_command("shop.json --check") == CommandResult {}
+    expect run_command("d.json --check") == CommandResult {}
     expect screen(app).contains("Not exported: another program has changed the file")
   })
 }
@@ -277,9 +252,9 @@ test "e doesn't put an old diagram back in the document after a pull" with scena
 test "whoever has changed the diagram, e puts the document in step or leaves it alone" (seed: u64)
     with scenarios {
   set_time_limit(120s)
-  with_shop(() => {
+  with_example(() => {
     var rng = random.new(seed), is_changed_elsewhere = false
-    name = if rng.below(2) == 0 { "shop" } else { "new" }
+    name = if rng.below(2) == 0 { "d" } else { "new" }
     app = open("{name}.json")
     for step in 0..3 {
       match rng.below(4) {
@@ -307,11 +282,11 @@ test "whoever has changed the diagram, e puts the document in step or leaves it 
 }
 
 test "a change is saved before Ctrl-Z suspends the editor" with scenarios {
-  with_shop(() => {
-    app = open("shop.json")
+  with_example(() => {
+    app = open("d.json")
     app.type_text("juone\r\x1a")
     wait(1s)
-    expect saved_diagram("shop.json").nodes.size == 7
+    expect saved_diagram("d.json").nodes.size == 7
   })
 }
 
@@ -324,10 +299,7 @@ type Leaving = typed(Text) | signal(unix.SignalKind)
 
 fn leave(app: HostProcess, way: Leaving) {
   match way {
-    :typed(keys) => for key in keys.chars {
-      app.type_text("{key}")
-      if key == '\x1b' { wait(60ms) }  // Otherwise it would be Alt with the next key.
-    }
+    :typed(keys) => type_separately(app, keys)
     :signal(kind) => app.signal(kind)
   }
 }
@@ -345,14 +317,14 @@ test "however and whenever I leave, the file is what it would be had I waited" (
     with scenarios {
   set_time_limit(120s)
   way = each(ways_to_leave)
-  with_shop(() => {
+  with_example(() => {
     var rng = random.new(seed), keys = ""
     for _ in 0..=rng.below(3) { keys += some_edits[rng.below(some_edits.size)] }
     keys += unfinished_steps[rng.below(unfinished_steps.size)]
-    write_file("patient.json", saved.encode(shop()))
+    write_file("patient.json", example_file)
     open("patient.json").type_text(keys)
 
-    app = open("shop.json")
+    app = open("d.json")
     before = app.terminal_output()
     app.type_text(keys)
 
@@ -366,33 +338,17 @@ test "however and whenever I leave, the file is what it would be had I waited" (
     wait(Duration.from_ms(1 + rng.below(300)))
     leave(app, way)
     wait(1s)
-    expect saved_diagram("shop.json") == saved_diagram("patient.json")
+    expect saved_diagram("d.json") == saved_diagram("patient.json")
   })
 }
 
-fn their_shop() -> Text { saved.encode(shop()).replace("billing", "invoices") }
-
-fn shop_with_queue(name: Str) -> Diagram {
-  var diagram = shop()
-  diagram.add_node(name, :queue, Place { column: 0, row: 1 })
-  diagram
-}
-
-// Returns an editor that can't save its new queue, audit, as another program has changed the file.
-fn open_with_conflict() -> HostProcess {
-  app = open("shop.json")
-  write_file("shop.json", their_shop())
-  press(app, "juaudit\r", "Not saved")
-  app
-}
-
 test "a change that can't be saved is rescued at a hangup" with scenarios {
-  with_shop(() => {
+  with_example(() => {
     app = open_with_conflict()
     app.signal(:hup)
-    expect app.wait_for_exit(10s) == 129 and read_file("shop.json") == their_shop()
-    expect read_file("shop.rescue.json") == saved.encode(shop_with_queue("audit"))
-    press(open("shop.rescue.json"), "j", "audit gets")
+    expect app.wait_for_exit(10s) == 129 and read_file("d.json") == relabeled_file()
+    expect read_file("d.rescue.json") == saved.encode(example_with("spare"))
+    press(open("d.rescue.json"), "jjj", "spare gets")
   })
 }
 
@@ -415,21 +371,21 @@ test "however it ends, my diagram is in its file or the first free rescue file, 
   set_time_limit(120s)
   (way, exit_code) = each(ways_to_end)
   obstacle = each(Obstacle.all)
-  names = ["shop.json", "shop.rescue.json", "shop.2.rescue.json", "shop.3.rescue.json"]
+  names = ["d.json", "d.rescue.json", "d.2.rescue.json", "d.3.rescue.json"]
   (taken, first_free) = each(("", 1), ("1", 2), ("2", 1), ("12", 3))
-  with_shop(() => {
-    app = open("shop.json")
+  with_example(() => {
+    app = open("d.json")
     for at, name in names {
       if taken.contains("{at}") { write_file(name, "an earlier rescue") }
     }
 
-    if obstacle is :changed_elsewhere { write_file("shop.json", their_shop()) }
+    if obstacle is :changed_elsewhere { write_file("d.json", relabeled_file()) }
     var expected = names.map(name => read_file(name))
     expected[if obstacle is :nothing { 0 } else { first_free }] =
-      saved.encode(shop_with_queue("audit"))
+      saved.encode(example_with("spare"))
 
-    if obstacle is :denied { main_host().edit_disk(disk => disk.denied = ["shop.json"]) }
-    press(app, "juaudit\r", "audit gets")
+    if obstacle is :denied { main_host().edit_disk(disk => disk.denied = ["d.json"]) }
+    press(app, add_queue("spare"), "spare gets")
     leave(app, way)
     ending = app.wait_for_exit(10s)
     main_host().edit_disk(disk => disk.denied = [])
@@ -445,71 +401,71 @@ fn last_words(app: HostProcess) -> Text {
 }
 
 test "a rescue says why the save failed and names its file, and prints no JSON" with scenarios {
-  with_shop(() => {
-    write_file("shop.rescue.json", "an earlier rescue")
+  with_example(() => {
+    write_file("d.rescue.json", "an earlier rescue")
     app = open_with_conflict()
-    expect quit(app) == 2 and read_file("shop.rescue.json") == "an earlier rescue"
-    expect saved_diagram("shop.2.rescue.json") == shop_with_queue("audit")
+    expect quit(app) == 2 and read_file("d.rescue.json") == "an earlier rescue"
+    expect saved_diagram("d.2.rescue.json") == example_with("spare")
     expect last_words(app)
       == "routemap: can't save the diagram (another program has changed the file), "
-        + "so it's in ./shop.2.rescue.json"
+        + "so it's in ./d.2.rescue.json"
   })
 }
 
 test "a diagram in another folder is rescued to the working folder" with scenarios {
-  scenarios.run(main, autostart: false, files: [("docs/shop.json", saved.encode(shop()))], () => {
-    app = open("docs/shop.json")
-    write_file("docs/shop.json", their_shop())
-    press(app, "juaudit\r", "Not saved")
-    expect quit(app) == 2 and saved_diagram("shop.rescue.json") == shop_with_queue("audit")
+  with_files([("docs/d.json", example_file)], () => {
+    app = open("docs/d.json")
+    write_file("docs/d.json", relabeled_file())
+    press(app, add_queue("spare"), "Not saved")
+    expect quit(app) == 2 and saved_diagram("d.rescue.json") == example_with("spare")
   })
 }
 
 test "with nothing unsaved there's no rescue, though the file has changed" with scenarios {
-  with_shop(() => {
-    app = open("shop.json")
-    write_file("shop.json", their_shop())
+  with_example(() => {
+    app = open("d.json")
+    write_file("d.json", relabeled_file())
     press(app, " ", "▸ shop")
-    expect quit(app) == 0 and read_file("shop.rescue.json") is none
+    expect quit(app) == 0 and read_file("d.rescue.json") is none
   })
 }
 
 test "if neither file can be written, the JSON is printed and nothing is left" with scenarios {
   room = each(0, 100)
-  with_shop(() => {
-    app = open("shop.json")
-    before = main_host().edit_disk(disk => copy disk.files)
+  with_example(() => {
+    app = open("d.json")
+    before = all_files()
     main_host().edit_disk(disk => disk.free_bytes = room)
-    press(app, "juaudit\r", "Not saved")
+    press(app, add_queue("spare"), "Not saved")
     expect quit(app) == 2
-    expect last_words(app).starts_with(saved.encode(shop_with_queue("audit")))
-    expect main_host().edit_disk(disk => copy disk.files) == before
+    expect last_words(app).starts_with(saved.encode(example_with("spare")))
+    expect all_files() == before
   })
 }
 
 test "editors that are rescued at once each get a file of their own" with scenarios {
-  with_shop(() => {
-    apps = [open("shop.json"), open("shop.json")]
-    write_file("shop.json", their_shop())
-    for at, app in apps { press(app, "jufrom {at}\r", "Not saved") }
+  with_example(() => {
+    apps = [open("d.json"), open("d.json")]
+    write_file("d.json", relabeled_file())
+    for at, app in apps { press(app, add_queue("from {at}"), "Not saved") }
 
     scenarios.set_disk_fault(:slow(100ms))
     for app in apps { app.signal(:hup) }
     for app in apps { expect app.wait_for_exit(10s) == 129 }
-    rescued = [saved_diagram("shop.rescue.json"), saved_diagram("shop.2.rescue.json")]
-    for at in 0..2 { expect rescued.has(shop_with_queue("from {at}")) }
+    rescued = [saved_diagram("d.rescue.json"), saved_diagram("d.2.rescue.json")]
+    for at in 0..2 { expect rescued.has(example_with("from {at}")) }
   })
 }
 
 test "a hangup leaves time for a rescue, though another program's save is stuck" with scenarios {
   delay = each(0ms, 1s)
-  with_shop(() => {
-    app = open("shop.json")
+  with_example(() => {
+    app = open("d.json")
     main_host()
       .run_function(
-        () => io.save_with("shop.json", add => {
-          add(their_shop())
-          press(app, "juaudit\r", "audit gets")
+        () => io.save_with("d.json", add => {
+          add(relabeled_file())
+          press(app, add_queue("spare"), "spare gets")
           wait(delay)
           app.signal(:hup)
           expect app.wait_for_exit(10s) == 129
@@ -518,27 +474,27 @@ test "a hangup leaves time for a rescue, though another program's save is stuck"
         }
       )
 
-    expect saved_diagram("shop.rescue.json") == shop_with_queue("audit")
+    expect saved_diagram("d.rescue.json") == example_with("spare")
   })
 }
 
 test "whatever fails, a rescue file is whole or absent, and one that's named is there"
     with scenarios {
-  with_shop(() => {
-    write_file("shop.rescue.json", "an earlier rescue")
+  with_example(() => {
+    write_file("d.rescue.json", "an earlier rescue")
     app = open_with_conflict()
     _ = simulate(() => quit(app))
-    expect read_file("shop.json") == their_shop()
-    expect read_file("shop.rescue.json") == "an earlier rescue"
-    if read_file("shop.2.rescue.json") is not none or app.terminal_output().contains("it's in") {
-      expect saved_diagram("shop.2.rescue.json") == shop_with_queue("audit")
+    expect read_file("d.json") == relabeled_file()
+    expect read_file("d.rescue.json") == "an earlier rescue"
+    if read_file("d.2.rescue.json") is not none or app.terminal_output().contains("it's in") {
+      expect saved_diagram("d.2.rescue.json") == example_with("spare")
     }
   })
 }
 
 test "a signal that doesn't end other programs doesn't end the editor" with scenarios {
-  with_shop(() => {
-    app = open("shop.json")
+  with_example(() => {
+    app = open("d.json")
     for kind in [unix.SignalKind.winch, :cont, :chld] { app.signal(kind) }
     wait(1s)
     expect quit(app) == 0
@@ -546,16 +502,16 @@ test "a signal that doesn't end other programs doesn't end the editor" with scen
 }
 
 test "Alt-x deletes no box, and Alt-b doesn't turn my text into commands" with scenarios {
-  with_shop(() => {
-    app = open("shop.json")
+  with_example(() => {
+    app = open("d.json")
     press(app, "\x1bxt invoice.due", "Sample topics:")
     app.type_text("\x1bbexport.")
     wait(1s)
     for text in ["Sample topics:", "invoice.due", "export."] { expect screen(app).contains(text) }
-    expect read_file("shop.routing.txt") is none
+    expect read_file("d.routing.txt") is none
 
     press(app, "\x1b", "shop sends")
-    expect quit(app) == 0 and saved_diagram("shop.json") == shop()
+    expect quit(app) == 0 and saved_diagram("d.json") == example()
   })
 }
 
@@ -573,8 +529,8 @@ fn alt_keys() -> List<Text> {
 test "whatever I'm doing, Alt with any key changes nothing" with scenarios {
   set_time_limit(120s)
   doing = each("", "j", " ", "z", "t", "tx\x02\x02", "ju", "m", "al", "\t", "v", "?", "s", "s\r")
-  with_shop(() => {
-    app = open("shop.json")
+  with_example(() => {
+    app = open("d.json")
     app.type_text(doing)
     wait(5s)
     before = app.terminal_output()
@@ -584,19 +540,19 @@ test "whatever I'm doing, Alt with any key changes nothing" with scenarios {
       expect (key, app.terminal_output()[before.size..]) == (key, "")
     }
 
-    expect saved_diagram("shop.json") == shop() and read_file("shop.routing.txt") is none
+    expect saved_diagram("d.json") == example() and read_file("d.routing.txt") is none
   })
 }
 
 test "Esc and a key are Alt if they're within 50 ms, and otherwise two keys" with scenarios {
   (gap, boxes) = each((45ms, 6), (55ms, 5))
-  with_shop(() => {
-    app = open("shop.json")
+  with_example(() => {
+    app = open("d.json")
     app.type_text("t\x1b")
     wait(gap)
     app.type_text("x")
     wait(1s)
-    expect saved_diagram("shop.json").nodes.size == boxes
+    expect saved_diagram("d.json").nodes.size == boxes
   })
 }
 
@@ -608,22 +564,21 @@ const payed_lines = """
   """
 
 test "a broken promise exits with 3, which outranks 1 and not 2" with scenarios {
-  with_shop(() => {
-    write_file("shop.json", saved.encode(promised_shop()))
-    expect run_command("shop.json --export") == CommandResult {}
-    expect run_command("shop.json --check") == CommandResult {}
+  with_example(() => {
+    write_file("d.json", saved.encode(promised_shop()))
+    expect run_command("d.json --export") == CommandResult {}
+    expect run_command("d.json --check") == CommandResult {}
 
-    write_file("shop.json", saved.encode(promised_shop()).replace("order.*.paid", "order.*.payed"))
+    write_file("d.json", relabeled(saved.encode(promised_shop())))
     for option in ["--check", "--export", "--check"] {
-      expect run_command("shop.json {option}")
-        == CommandResult { exit_code: 3, stderr: payed_lines }
+      expect run_command("d.json {option}") == CommandResult { exit_code: 3, stderr: payed_lines }
     }
 
-    document = read_file("shop.routing.txt") else panic("it's missing")
+    document = read_file("d.routing.txt") else panic("it's missing")
     expect document.ends_with("\n4 promises: 2 kept, 2 broken\n")
 
-    main_host().edit_disk(disk => { _ = disk.files.swap_remove("shop.routing.txt") })
-    for command in ["shop.json --check", "shop.json --export --out shop.json"] {
+    remove_file("d.routing.txt")
+    for command in ["d.json --check", "d.json --export --out d.json"] {
       failed = run_command(command)
       expect failed.exit_code == 2 and not failed.stderr.contains("broken")
     }
@@ -631,13 +586,13 @@ test "a broken promise exits with 3, which outranks 1 and not 2" with scenarios 
 }
 
 test "a broken row's line has its names whole, and a loop has one too" with scenarios {
-  with_shop(() => {
-    var diagram = shop()
+  with_example(() => {
+    var diagram = example()
     add_promise(edit diagram, "shop", "refund.eu.due", "{"q".repeat(9000)} 2")
     diagram.rename(0, `the "注" \ shop`)
-    write_file("shop.json", saved.encode(diagram))
+    write_file("d.json", saved.encode(diagram))
     lead = `broken: the "注" \ shop: refund.eu.due:`
-    expect run_command("shop.json --export") == CommandResult {
+    expect run_command("d.json --export") == CommandResult {
       exit_code: 3,
       stderr: "{lead} {"q".repeat(9000)} promised 2, gets 0\n{lead} (a loop) promised 0, gets endless\n",
     }
@@ -656,47 +611,45 @@ test "a file with a bad promise is refused by every command, and nothing is writ
     ("shop", `{"login": {}, "login": {}}`),
     ("orders", `{"login": {}}`),
   )
-  with_shop(() => {
+  with_example(() => {
     name = "\"name\": \"{box}\""
-    write_file("shop.json", saved.encode(shop()).replace(name, "{name}, \"promises\": {bad}"))
-    write_file("shop.routing.txt", report.document(shop()))
-    before = main_host().edit_disk(disk => copy disk.files)
+    write_file("d.json", example_file.replace(name, "{name}, \"promises\": {bad}"))
+    write_file("d.routing.txt", report.document(example()))
+    before = all_files()
     for options in ["--export", "--export --out new.txt", "--check"] {
-      refused = run_command("shop.json {options}")
+      refused = run_command("d.json {options}")
       expect refused.exit_code == 2 and refused.stderr.contains("isn't a diagram: ")
     }
 
-    app = start_command("shop.json", has_terminal: true)
+    app = start_command("d.json", has_terminal: true)
     expect app.wait_for_exit(10s) == 2 and app.terminal_output().contains("isn't a diagram: ")
-    expect main_host().edit_disk(disk => copy disk.files) == before
+    expect all_files() == before
   })
 }
 
 test "e writes the document though promises are broken, and says how many" with scenarios {
-  with_shop(() => {
-    write_file("shop.json", saved.encode(promised_shop()))
-    app = open("shop.json")
-    press(app, "e", "4 promises: 4 kept, 0 broken. Exported to ./shop.routing.txt")
+  with_example(() => {
+    write_file("d.json", saved.encode(promised_shop()))
+    app = open("d.json")
+    press(app, "e", "4 promises: 4 kept, 0 broken. Exported to ./d.routing.txt")
     press(app, "\r\x15store\rll\r\x15invoices\r", "invoices gets")
     wait(1s)
-    expect run_command("shop.json --check").exit_code == 1
+    expect run_command("d.json --check").exit_code == 1
 
-    press(app, "xe", "4 promises: 2 kept, 2 broken. Exported to ./shop.routing.txt")
+    press(app, "xe", "4 promises: 2 kept, 2 broken. Exported to ./d.routing.txt")
     expect quit(app) == 0
-    expect read_file("shop.routing.txt") == report.document(saved_diagram("shop.json"))
+    expect read_file("d.routing.txt") == report.document(saved_diagram("d.json"))
   })
 }
 
-const example: [u8] = embed "../examples/shop.json"
-
 test "promises are saved like any edit, and undoing them leaves the file as it was" with scenarios {
-  scenarios.run(main, autostart: false, files: [("d.json", example.utf8_lossy())], () => {
+  with_example(() => {
     app = open("d.json")
     for key in ["sC", "z", "y"] {
       app.type_text(key)
       wait(1s)
       if key == "z" {
-        expect read_file("d.json") == example.utf8_lossy()
+        expect read_file("d.json") == example_file
       } else {
         expect saved_diagram("d.json").nodes[0] == promised_shop().nodes[0]
       }
@@ -709,35 +662,20 @@ test "promises are saved like any edit, and undoing them leaves the file as it w
 
 test "promises that can't be saved are rescued, without one that's still being edited"
     with scenarios {
-  with_shop(() => {
-    app = open("shop.json")
-    write_file("shop.json", their_shop())
+  with_example(() => {
+    write_file("d.json", saved.encode(shop()))
+    app = open("d.json")
+    write_file("d.json", relabeled_file())
     press(app, "sC\r5", "Not saved")
     app.signal(:hup)
-    expect app.wait_for_exit(10s) == 129 and saved_diagram("shop.rescue.json") == promised_shop()
+    expect app.wait_for_exit(10s) == 129 and saved_diagram("d.rescue.json") == promised_shop()
   })
-}
-
-// Runs the scene with the editor just opened on d.json, which is a copy of the example.
-fn with_example(scene: fn(HostProcess)) {
-  scenarios.run(main, autostart: false, files: [("d.json", example.utf8_lossy())], () => {
-    scene(open("d.json"))
-  })
-}
-
-fn payed_example() -> Text {
-  example.utf8_lossy().replace("order.*.paid", "order.*.payed")
-}
-
-fn all_files() -> Map<Text, List<u8>> { main_host().edit_disk(disk => copy disk.files) }
-
-fn remove_file(path: Str) {
-  main_host().edit_disk(disk => { _ = disk.files.swap_remove(path) })
 }
 
 test "R shows what another program wrote, and e works again" with scenarios {
-  with_example(app => {
-    write_file("d.json", payed_example())
+  with_example(() => {
+    app = open("d.json")
+    write_file("d.json", relabeled_file())
     wait(5s)
     press(app, "e", "Not exported: another program has changed the file (R reloads it)")
     expect screen(app).contains("order.*.paid")
@@ -749,14 +687,15 @@ test "R shows what another program wrote, and e works again" with scenarios {
     press(app, "e", "Exported to")
     expect read_file("d.routing.txt") is some(text) and text.contains("billing   (no sample)")
     expect run_command("d.json --check") == CommandResult {}
-    expect quit(app) == 0 and read_file("d.json") == payed_example()
+    expect quit(app) == 0 and read_file("d.json") == relabeled_file()
   })
 }
 
 test "R keeps the lit sample and the cursor's place, and undo starts afresh" with scenarios {
-  with_example(app => {
+  with_example(() => {
+    app = open("d.json")
     press(app, "   ljj", "retry gets")
-    var theirs = saved.decode(example)
+    var theirs = example()
     theirs.remove_node(5)
     theirs.set_samples(0, topics.parse_list("signup") + theirs.nodes[0].samples.reversed())
     write_file("d.json", saved.encode(theirs))
@@ -776,9 +715,10 @@ test "R keeps the lit sample and the cursor's place, and undo starts afresh" wit
 
 test "R puts out the light of a publisher that's renamed, and judges the file's promises"
     with scenarios {
-  with_example(app => {
+  with_example(() => {
+    app = open("d.json")
     press(app, " ", "▸ shop: order.us.paid")
-    var theirs = saved.decode(example)
+    var theirs = example()
     theirs.rename(0, "store")
     add_promise(edit theirs, "store", "order.eu.paid", "billing 1 europe 1")
     add_promise(edit theirs, "store", "login", "")
@@ -791,10 +731,11 @@ test "R puts out the light of a publisher that's renamed, and judges the file's 
 }
 
 test "R keeps undo and redo just when the file holds the same diagram" with scenarios {
-  with_example(app => {
+  with_example(() => {
+    app = open("d.json")
     press(app, "ll\r\x15invoices\rxz", "invoices gets")
     wait(1s)
-    one_line = example.utf8_lossy().replace("billing", "invoices").replace("\n", "")
+    one_line = example_file.replace("billing", "invoices").replace("\n", "")
     write_file("d.json", one_line)
     press(app, "R", "Already up to date")
     wait(1s)
@@ -803,18 +744,19 @@ test "R keeps undo and redo just when the file holds the same diagram" with scen
     press(app, "y", "Add a box here")
     press(app, "zz", "billing gets")
     wait(1s)
-    expect read_file("d.json") == example.utf8_lossy() and not screen(app).contains("Not saved")
+    expect read_file("d.json") == example_file and not screen(app).contains("Not saved")
 
     press(app, "y", "invoices gets")
     wait(1s)
-    write_file("d.json", payed_example())
+    write_file("d.json", relabeled_file())
     press(app, "Rz", "nothing to undo")
     press(app, "y", "nothing to redo")
   })
 }
 
 test "R says why it can't reload, and changes nothing" with scenarios {
-  with_example(app => {
+  with_example(() => {
+    app = open("d.json")
     before = screen(app)
     write_file("d.json", "<<<<<<< HEAD")
     press(app, "R", "Not reloaded: that file isn't a diagram: ")
@@ -830,14 +772,15 @@ test "R says why it can't reload, and changes nothing" with scenarios {
     wait(1s)
     expect screen(app) == before and all_files().is_empty()
 
-    write_file("d.json", payed_example())
+    write_file("d.json", relabeled_file())
     press(app, "R", "Reloaded")
   })
 }
 
 test "R is a letter in a name, and does nothing wherever e does nothing" with scenarios {
-  with_example(app => {
-    write_file("d.json", payed_example())
+  with_example(() => {
+    app = open("d.json")
+    write_file("d.json", relabeled_file())
     for doing in ["\r", "s", "s\r", "?", "v", "m", "a", "\t"] {
       app.type_text(doing)
       wait(1s)
@@ -846,45 +789,44 @@ test "R is a letter in a name, and does nothing wherever e does nothing" with sc
       wait(1s)
       expect screen(app) == before.replace("Name: shop", "Name: shopR")
 
-      leave(app, :typed("\x1b\x1b"))
+      type_separately(app, "\x1b\x1b")
       expect screen(app).contains("order.*.paid")
     }
   })
 }
 
 test "R rescues a diagram that isn't saved, and then saving works again" with scenarios {
-  with_shop(() => {
-    write_file("shop.rescue.json", "an earlier rescue")
+  with_example(() => {
+    write_file("d.rescue.json", "an earlier rescue")
     app = open_with_conflict()
-    press(app, "R", "Reloaded. The unsaved diagram is in ./shop.2.rescue.json")
+    press(app, "R", "Reloaded. The unsaved diagram is in ./d.2.rescue.json")
     wait(1s)
-    expect not screen(app).contains("Not saved") and read_file("shop.json") == their_shop()
-    expect saved_diagram("shop.2.rescue.json") == shop_with_queue("audit")
+    expect not screen(app).contains("Not saved") and read_file("d.json") == relabeled_file()
+    expect saved_diagram("d.2.rescue.json") == example_with("spare")
 
     press(app, "ulater\r", "later gets")
     expect quit(app) == 0 and all_files().size == 3
-    expect read_file("shop.rescue.json") == "an earlier rescue"
-    expect read_file("shop.json")
-      == saved.encode(shop_with_queue("later")).replace("billing", "invoices")
+    expect read_file("d.rescue.json") == "an earlier rescue"
+    expect read_file("d.json") == relabeled(saved.encode(example_with("later")))
   })
 }
 
 test "R neither saves nor loses a change that's waiting for its save" with scenarios {
-  on_disk = each(saved.encode(shop()), their_shop())
-  with_shop(() => {
-    app = open("shop.json")
-    write_file("shop.json", on_disk)
-    press(app, "juaudit\rR", "Reloaded. The unsaved diagram is in ./shop.rescue.json")
-    expect quit(app) == 0 and read_file("shop.json") == on_disk
-    expect saved_diagram("shop.rescue.json") == shop_with_queue("audit")
+  on_disk = each(example_file, relabeled_file())
+  with_example(() => {
+    app = open("d.json")
+    write_file("d.json", on_disk)
+    press(app, add_queue("spare") + "R", "Reloaded. The unsaved diagram is in ./d.rescue.json")
+    expect quit(app) == 0 and read_file("d.json") == on_disk
+    expect saved_diagram("d.rescue.json") == example_with("spare")
   })
 }
 
 test "if the file already holds my unsaved diagram, R ends the warning and writes nothing"
     with scenarios {
-  with_shop(() => {
+  with_example(() => {
     app = open_with_conflict()
-    write_file("shop.json", saved.encode(shop_with_queue("audit")).replace("\n", ""))
+    write_file("d.json", saved.encode(example_with("spare")).replace("\n", ""))
     before = all_files()
     press(app, "R", "Already up to date")
     expect not screen(app).contains("Not saved")
@@ -893,34 +835,36 @@ test "if the file already holds my unsaved diagram, R ends the warning and write
 }
 
 test "if R is refused, my diagram is still unsaved, and is rescued on the way out" with scenarios {
-  with_shop(() => {
+  with_example(() => {
     app = open_with_conflict()
     main_host().edit_disk(disk => disk.free_bytes = 0)
     press(app, "R", "Not reloaded: can't rescue the unsaved diagram: ")
     main_host().edit_disk(disk => disk.free_bytes = 1 << 30)
     wait(1s)
-    expect read_file("shop.json") == their_shop()
+    expect read_file("d.json") == relabeled_file()
 
-    write_file("shop.json", "<<<<<<< HEAD")
+    write_file("d.json", "<<<<<<< HEAD")
     press(app, "R", "Not reloaded: that file isn't a diagram")
     expect screen(app).contains("Not saved") and all_files().size == 1
-    press(app, "zy", "audit gets")
-    expect quit(app) == 2 and saved_diagram("shop.rescue.json") == shop_with_queue("audit")
+    press(app, "zy", "spare gets")
+    expect quit(app) == 2 and saved_diagram("d.rescue.json") == example_with("spare")
   })
 }
 
 test "whatever fails, R leaves their file alone, and only reloads once mine is rescued"
     with scenarios {
-  with_shop(() => {
-    app = open_with_conflict()
+  with_example(() => {
+    // Unlike a label, a queue's name is in the list of samples, and can't be scrolled away.
+    theirs = example_file.replace("billing", "invoices")
+    app = open_with_conflict(theirs)
     simulate(() => {
       app.type_text("R")
       wait(200ms)
     })
 
-    expect read_file("shop.json") == their_shop()
+    expect read_file("d.json") == theirs
     if app.terminal_output().contains("invoices") {
-      expect saved_diagram("shop.rescue.json") == shop_with_queue("audit")
+      expect saved_diagram("d.rescue.json") == example_with("spare")
     }
   })
 }
@@ -928,10 +872,10 @@ test "whatever fails, R leaves their file alone, and only reloads once mine is r
 test "two editors that edit and reload at once end up alike, and neither loses its change"
     with scenarios {
   delay = each(0ms, 250ms, 1s)
-  with_shop(() => {
-    apps = [open("shop.json"), open("shop.json")]
+  with_example(() => {
+    apps = [open("d.json"), open("d.json")]
     _ = tasks.map_index(2, at => {
-      apps[at].type_text("jufrom {at}\r")
+      apps[at].type_text(add_queue("from {at}"))
       wait(delay)
       apps[at].type_text("R")
       wait(1s)
@@ -940,38 +884,38 @@ test "two editors that edit and reload at once end up alike, and neither loses i
 
     kept = all_files().map((_, contents) => saved.decode(contents))
     for at, app in apps {
-      expect kept.has(shop_with_queue("from {at}"))
+      expect kept.has(example_with("from {at}"))
 
       // The other may have saved just after this one reloaded.
       press(app, "Re", "Exported to")
-      expect run_command("shop.json --check") == CommandResult {} and quit(app) == 0
+      expect run_command("d.json --check") == CommandResult {} and quit(app) == 0
     }
   })
 }
 
 test "R's messages wrap, so that a mistake's place and a rescue file's name are whole"
     with scenarios {
-  with_shop(() => {
+  with_example(() => {
     name = "the-routing-of-orders-and-refunds-in-europe"
     app = open("{name}.json")
-    write_file("{name}.json", their_shop().replace(`"arrows"`, "<<<<<<< HEAD"))
-    press(app, "uaudit\rR", "Not reloaded")
+    write_file("{name}.json", relabeled_file().replace(`"arrows"`, "<<<<<<< HEAD"))
+    press(app, "uspare\rR", "Not reloaded")
     reason = run_command("{name}.json --check").stderr.trim_prefix("routemap: ").trim()
     expect reason.size > 80 and screen(app).replace("\n", " ").contains(reason)
 
-    write_file("{name}.json", their_shop())
+    write_file("{name}.json", relabeled_file())
     press(app, "R", "./{name}.rescue.json")
   })
 }
 
 test "R doesn't rescue my diagram to where e would replace it" with scenarios {
-  with_shop(() => {
-    app = open("shop.json --out shop.rescue.json")
-    write_file("shop.json", their_shop())
-    press(app, "juaudit\rR", "Reloaded")
-    expect read_file("shop.rescue.json") is none
+  with_example(() => {
+    app = open("d.json --out d.rescue.json")
+    write_file("d.json", relabeled_file())
+    press(app, add_queue("spare") + "R", "Reloaded")
+    expect read_file("d.rescue.json") is none
     press(app, "e", "Exported to")
-    expect saved_diagram("shop.2.rescue.json") == shop_with_queue("audit")
+    expect saved_diagram("d.2.rescue.json") == example_with("spare")
   })
 }
 
@@ -982,14 +926,14 @@ test "after R, the sheet, the pages and the export are those of a fresh start" (
   // Otherwise my write could land between a save's last check and its rename, where none can see
   // it.
   sim.set_max_delay(0ms)
-  with_shop(() => {
+  with_files([], () => {
     var rng = random.new(seed)
     mine = with_promises(tangle(seed, 8), seed)
     theirs = if rng.below(4) == 0 { mine } else { with_promises(tangle(~seed, 8), seed) }
     write_file("d.json", saved.encode(mine))
     app = open("d.json")
     for _ in 0..rng.below(3) { app.type_text(some_edits[rng.below(some_edits.size)]) }
-    leave(app, :typed("\x1b "))
+    type_separately(app, "\x1b ")
     wait(Duration.from_ms(rng.below(400)))
 
     by_hand = saved.encode(theirs).replace("\n", " ")
@@ -1004,60 +948,55 @@ test "after R, the sheet, the pages and the export are those of a fresh start" (
     // The first keys put out the light, and take both cursors and viewports to the corner.
     fresh = open("d.json")
     for keys in ["\x1b{"hk".repeat(6)}{"HK".repeat(6)}", "v", "\x1bs"] {
-      leave(app, :typed(keys))
-      leave(fresh, :typed(keys))
+      type_separately(app, keys)
+      type_separately(fresh, keys)
       wait(1s)
       expect screen(app) == screen(fresh)
     }
   })
 }
 
-const add_spare = "jjjuspare\r"
-
-fn example_with_spare() -> Diagram {
-  var diagram = saved.decode(example) catch e { panic("{e.reason}") }
-  diagram.add_node("spare", :queue, Place { column: 0, row: 3 })
-  diagram
-}
-
 test "once the file has been moved, e leaves a newer export alone, and an edit is rescued"
     with scenarios {
-  with_example(app => {
+  with_example(() => {
+    app = open("d.json")
     remove_file("d.json")
-    write_file("docs/d.json", payed_example())
+    write_file("docs/d.json", relabeled_file())
     expect run_command("docs/d.json --export") == CommandResult {}
     press(app, "R", "Not reloaded")
     press(app, "e", "Not exported: another program has moved or removed the file")
     expect run_command("docs/d.json --check") == CommandResult {}
 
-    press(app, add_spare, "Not saved: another program has moved or removed the file")
+    press(app, add_queue("spare"), "Not saved: another program has moved or removed the file")
     expect quit(app) == 2 and read_file("d.json") is none
-    expect saved_diagram("d.rescue.json") == example_with_spare()
+    expect saved_diagram("d.rescue.json") == example_with("spare")
   })
 }
 
 test "an unsaved queue isn't lost while the file is away for a second" with scenarios {
-  with_example(app => {
-    write_file("d.json", payed_example())
-    press(app, add_spare, "Not saved")
+  with_example(() => {
+    app = open("d.json")
+    write_file("d.json", relabeled_file())
+    press(app, add_queue("spare"), "Not saved")
     remove_file("d.json")
     wait(1s)
     expect read_file("d.json") is none
 
-    write_file("d.json", payed_example())
+    write_file("d.json", relabeled_file())
     press(app, "R", "Reloaded. The unsaved diagram is in ./d.rescue.json")
-    expect saved_diagram("d.rescue.json") == example_with_spare()
-    expect read_file("d.json") == payed_example()
+    expect saved_diagram("d.rescue.json") == example_with("spare")
+    expect read_file("d.json") == relabeled_file()
   })
 }
 
 test "if the file comes back as it was, saving and e work again by themselves" with scenarios {
-  with_example(app => {
+  with_example(() => {
+    app = open("d.json")
     remove_file("d.json")
-    press(app, add_spare, "Not saved")
-    write_file("d.json", example)
+    press(app, add_queue("spare"), "Not saved")
+    write_file("d.json", example_file)
     expect becomes_true(1s, () => not screen(app).contains("Not saved"))
-    expect saved_diagram("d.json") == example_with_spare()
+    expect saved_diagram("d.json") == example_with("spare")
 
     press(app, "e", "Exported to")
     expect quit(app) == 0 and read_file("d.rescue.json") is none
@@ -1066,7 +1005,7 @@ test "if the file comes back as it was, saving and e work again by themselves" w
 
 test "e on a mistyped path empties no export, but works straight after a first edit"
     with scenarios {
-  scenarios.run(main, autostart: false, files: [("docs/d.json", example)], () => {
+  with_files([("docs/d.json", example_file)], () => {
     expect run_command("docs/d.json --export") == CommandResult {}
     before = all_files()
     mistyped = open("d.json")
@@ -1098,7 +1037,7 @@ test "whatever another program does, the editor only saves over and exports its 
 ) with scenarios {
   set_time_limit(120s)
   is_new = each(false, true)
-  scenarios.run(main, autostart: false, () => {
+  with_files([], () => {
     var rng = random.new(seed), rescued = List<Text>()
     if not is_new { write_file("d.json", one_queue("")) }
     var model = FileModel.open(read_file("d.json"), one_queue(""))
@@ -1147,8 +1086,8 @@ const is_diagram_reason = "the export would overwrite another diagram"
 
 test "--out doesn't replace another diagram, whatever its name" with scenarios {
   other = each("e.json", "e.txt")
-  mine = each(saved.encode(shop()), saved.encode(promised_shop()).replace("*.paid", "*.payed"))
-  scenarios.run(main, autostart: false, files: [("d.json", mine), (other, payed_example())], () => {
+  mine = each(example_file, relabeled(saved.encode(promised_shop())))
+  with_files([("d.json", mine), (other, relabeled_file())], () => {
     before = all_files()
     expect run_command("d.json --export --out {other}")
       == CommandResult { exit_code: 2, stderr: "routemap: {is_diagram_reason}\n" }
@@ -1160,19 +1099,19 @@ test "--out doesn't replace another diagram, whatever its name" with scenarios {
 }
 
 test "an export doesn't replace a file that it can't read, which may be a diagram" with scenarios {
-  with_shop(() => {
-    write_file("e.json", example)
+  with_example(() => {
+    write_file("e.json", example_file)
     main_host().run_function(() => file_details.chmod("e.json", 0o200) catch e { panic("{e}") })
 
-    expect run_command("shop.json --export --out e.json").exit_code == 2
-    expect all_files()["e.json"] == example
+    expect run_command("d.json --export --out e.json").exit_code == 2
+    expect all_files()["e.json"] == example_file.bytes
   })
 }
 
 test "--check compares another diagram as it does any file" with scenarios {
-  with_shop(() => {
-    write_file("e.json", payed_example())
-    expect run_command("shop.json --check --out e.json").exit_code == 1
+  with_example(() => {
+    write_file("e.json", relabeled_file())
+    expect run_command("d.json --check --out e.json").exit_code == 1
   })
 }
 
@@ -1185,7 +1124,7 @@ fn reworked(file: Str, edit rng: random.Rng) -> Text {
     3 => " \t\r\n".repeat(rng.below(5000)) + file
     4 => file.first_bytes(rng.below(file.size))
     5 => file.replace(`"arrows"`, `"arrow"`)
-    6 => report.document(shop())
+    6 => report.document(example())
     else => ""
   }
 }
@@ -1194,12 +1133,12 @@ test "an export replaces a file just when that doesn't open as a diagram" (seed:
     with scenarios {
   set_time_limit(120s)
   (target, options) = each(
-    ("shop.routing.txt", ""),
+    ("d.routing.txt", ""),
     ("e.json", " --out e.json"),
     ("docs/e", " --out docs/e"),
     ("e.json", " --out link"),
   )
-  with_shop(() => {
+  with_example(() => {
     main_host()
       .run_function(() => file_details.make_symlink("e.json", "link") catch e { panic("{e}") })
 
@@ -1207,19 +1146,20 @@ test "an export replaces a file just when that doesn't open as a diagram" (seed:
     contents = reworked(saved.encode(with_promises(tangle(seed, 8), seed)), edit rng)
     write_file(target, contents)
     opens = run_command("{target} --export --out /dev/null").exit_code != 2
-    expected = if opens { copy contents } else { report.document(shop()) }
+    expected = if opens { copy contents } else { report.document(example()) }
 
-    expect run_command("shop.json --export{options}").exit_code == if opens { 2 } else { 0 }
+    expect run_command("d.json --export{options}").exit_code == if opens { 2 } else { 0 }
     expect read_file(target) == expected
 
     write_file(target, contents)
-    press(open("shop.json{options}"), "e", if opens { "Not exported" } else { "Exported to" })
+    press(open("d.json{options}"), "e", if opens { "Not exported" } else { "Exported to" })
     expect read_file(target) == expected
   })
 }
 
 test "an editor that's been refused doesn't undo the same edit in another" with scenarios {
-  with_example(refused => {
+  with_example(() => {
+    refused = open("d.json")
     other = open("d.json")
     for (app, keys) in [
       (other, "llx"),
@@ -1237,26 +1177,27 @@ test "an editor that's been refused doesn't undo the same edit in another" with 
     theirs = saved_diagram("d.json")
     expect theirs.node_named("europe") is not none and theirs.node_named("billing") is none
     expect quit(other) == 0 and quit(refused) == 2 and saved_diagram("d.json") == theirs
-    expect saved_diagram("d.rescue.json") == saved.decode(example)
+    expect saved_diagram("d.rescue.json") == example()
   })
 }
 
 test "an edit that a full disk kept out of the file is theirs, if they then save it"
     with scenarios {
-  with_example(app => {
+  with_example(() => {
+    app = open("d.json")
     main_host().edit_disk(disk => disk.free_bytes = 0)
-    press(app, add_spare, "Not saved")
+    press(app, add_queue("spare"), "Not saved")
     press(app, "juother\r", "other gets")
     main_host().edit_disk(disk => disk.free_bytes = 1 << 30)
-    write_file("d.json", saved.encode(example_with_spare()))
+    write_file("d.json", saved.encode(example_with("spare")))
     wait(1s)
-    expect quit(app) == 2 and saved_diagram("d.json") == example_with_spare()
+    expect quit(app) == 2 and saved_diagram("d.json") == example_with("spare")
   })
 }
 
 test "a save that's written and then fails is still mine to replace" with scenarios {
-  name = each("shop.json", "new.json")
-  with_shop(() => {
+  name = each("d.json", "new.json")
+  with_example(() => {
     app = open(name)
 
     // The first sync is of the contents, and the second of the rename.
@@ -1272,7 +1213,7 @@ test "a save that's written and then fails is still mine to replace" with scenar
 
 test "a second signal doesn't cut the last save or the rescue short" with scenarios {
   (kind, exit_code) = each((unix.SignalKind.int, 130), (:term, 143), (:hup, 129))
-  with_shop(() => {
+  with_example(() => {
     app = open_with_conflict()
     scenarios.set_disk_fault(:slow(500ms))
     for _ in 0..2 {
@@ -1281,6 +1222,6 @@ test "a second signal doesn't cut the last save or the rescue short" with scenar
     }
 
     expect app.wait_for_exit(10s) == exit_code
-    expect saved_diagram("shop.rescue.json") == shop_with_queue("audit")
+    expect saved_diagram("d.rescue.json") == example_with("spare")
   })
 }

@@ -50,7 +50,8 @@ pub fn sketch(lines: [Str]) -> Diagram {
 }
 
 // Its samples are delivered once, delivered twice, passed to a fallback, dropped and caught in a
-// loop.
+// loop. It routes as examples/shop.json does, but isn't equal to it. Here retry is in row 1 and
+// comes before unsorted, and there it's in row 2 and comes last.
 pub fn shop() -> Diagram {
   sketch([
     "publisher shop 0 0 order.us.paid order.eu.paid order.eu refund.eu.due login",
