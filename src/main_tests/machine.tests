@@ -25,6 +25,9 @@ pub fn example_with(queue: Str) -> Diagram {
   diagram
 }
 
+// Each of these is the keys for one edit, undo or redo.
+pub const some_edits: List<Text> = ["juone\r", "lrtwo\r", "x", "\tx", "z", "y", "\r2\r"]
+
 // Makes a wrong edit to a file, which leaves billing with no sample.
 pub fn relabeled(file: Str) -> Text { file.replace("order.*.paid", "order.*.payed") }
 
