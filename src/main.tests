@@ -1,11 +1,30 @@
-// These tests run the real main on a simulated machine. Time is simulated, so waiting takes none.
-import server/scenarios { CommandResult, read_file, run_command, start_command, wait, write_file }
+// The command line and its exit statuses. main_tests/ has main's other tests, a file for each
+// subject.
+import server/scenarios { CommandResult, read_file, run_command, start_command, write_file }
 import ./report
 import ./saved
 import ./sketches { add_promise, promised_shop, sketch }
 import ./main_tests/machine {
   all_files, example, example_file, open, press, quit, relabeled, relabeled_file, remove_file,
-  saved_diagram, screen, with_example,
+  saved_diagram, with_example,
+}
+
+test "a new diagram is drawn, saved and exported" with scenarios {
+  with_example(() => {
+    app = open("new.json")
+    press(app, "pweb\rhit.home\rlulog\rhal\rhit.*\re", "Exported to ./new.routing.txt")
+    expect quit(app) == 0
+    expect saved_diagram("new.json")
+      == sketch(["publisher web 0 0 hit.home", "queue log 1 0", "web > log hit.*"])
+    expect run_command("new.json --check") == CommandResult {}
+  })
+}
+
+test "it says so if there's no terminal" with scenarios {
+  with_example(() => {
+    result = run_command("d.json")
+    expect result.exit_code == 2 and result.stderr.contains("can't use the terminal")
+  })
 }
 
 test "--check passes until the diagram changes" with scenarios {
@@ -23,98 +42,10 @@ test "--check passes until the diagram changes" with scenarios {
   })
 }
 
-test "a diagram that's missing or wrong isn't exported" with scenarios {
+test "--check compares another diagram as it does any file" with scenarios {
   with_example(() => {
-    write_file("bad.json", example_file.replace(`"to": "billing"`, `"to": "bills"`))
-    expect run_command("bad.json --export") == CommandResult {
-      exit_code: 2,
-      stderr: "routemap: that file isn't a diagram: arrows[2]: no box is named \"bills\"\n",
-    }
-
-    expect run_command("missing.json --export").exit_code == 2
-    expect run_command("d.json --export --check").exit_code == 2
-    expect read_file("bad.routing.txt") is none and read_file("missing.routing.txt") is none
-  })
-}
-
-test "it says so if there's no terminal" with scenarios {
-  with_example(() => {
-    result = run_command("d.json")
-    expect result.exit_code == 2 and result.stderr.contains("can't use the terminal")
-  })
-}
-
-test "a new diagram is drawn, saved and exported" with scenarios {
-  with_example(() => {
-    app = open("new.json")
-    press(app, "pweb\rhit.home\rlulog\rhal\rhit.*\re", "Exported to ./new.routing.txt")
-    expect quit(app) == 0
-    expect saved_diagram("new.json")
-      == sketch(["publisher web 0 0 hit.home", "queue log 1 0", "web > log hit.*"])
-    expect run_command("new.json --check") == CommandResult {}
-  })
-}
-
-test "a file that isn't a diagram is left alone" with scenarios {
-  with_example(() => {
-    write_file("list.txt", "milk")
-    expect start_command("list.txt", has_terminal: true).wait_for_exit(10s) == 2
-    expect read_file("list.txt") == "milk"
-  })
-}
-
-test "Alt-x deletes no box, and Alt-b doesn't turn my text into commands" with scenarios {
-  with_example(() => {
-    app = open("d.json")
-    press(app, "\x1bxt invoice.due", "Sample topics:")
-    app.type_text("\x1bbexport.")
-    wait(1s)
-    for text in ["Sample topics:", "invoice.due", "export."] { expect screen(app).contains(text) }
-    expect read_file("d.routing.txt") is none
-
-    press(app, "\x1b", "shop sends")
-    expect quit(app) == 0 and saved_diagram("d.json") == example()
-  })
-}
-
-// Returns what terminals send for Alt with each key.
-fn alt_keys() -> List<Text> {
-  var keys = List.filled_by(128, code => "\x1b{Char(u8(code))}") + ["\x1bé", "\x1b注"]
-  for last in "ABCDFH".chars {
-    keys += ["\x1b[1;3{last}", "\x1b\x1b[{last}", "\x1b\x1bO{last}"]
-  }
-
-  for number in 1..=6 { keys += ["\x1b[{number};3~", "\x1b\x1b[{number}~"] }
-  keys
-}
-
-test "whatever I'm doing, Alt with any key changes nothing" with scenarios {
-  set_time_limit(120s)
-  doing = each("", "j", " ", "z", "t", "tx\x02\x02", "ju", "m", "al", "\t", "v", "?", "s", "s\r")
-  with_example(() => {
-    app = open("d.json")
-    app.type_text(doing)
-    wait(5s)
-    before = app.terminal_output()
-    for key in alt_keys() {
-      app.type_text(key)
-      wait(100ms)
-      expect (key, app.terminal_output()[before.size..]) == (key, "")
-    }
-
-    expect saved_diagram("d.json") == example() and read_file("d.routing.txt") is none
-  })
-}
-
-test "Esc and a key are Alt if they're within 50 ms, and otherwise two keys" with scenarios {
-  (gap, boxes) = each((45ms, 6), (55ms, 5))
-  with_example(() => {
-    app = open("d.json")
-    app.type_text("t\x1b")
-    wait(gap)
-    app.type_text("x")
-    wait(1s)
-    expect saved_diagram("d.json").nodes.size == boxes
+    write_file("e.json", relabeled_file())
+    expect run_command("d.json --check --out e.json").exit_code == 1
   })
 }
 
@@ -161,6 +92,28 @@ test "a broken row's line has its names whole, and a loop has one too" with scen
   })
 }
 
+test "a diagram that's missing or wrong isn't exported" with scenarios {
+  with_example(() => {
+    write_file("bad.json", example_file.replace(`"to": "billing"`, `"to": "bills"`))
+    expect run_command("bad.json --export") == CommandResult {
+      exit_code: 2,
+      stderr: "routemap: that file isn't a diagram: arrows[2]: no box is named \"bills\"\n",
+    }
+
+    expect run_command("missing.json --export").exit_code == 2
+    expect run_command("d.json --export --check").exit_code == 2
+    expect read_file("bad.routing.txt") is none and read_file("missing.routing.txt") is none
+  })
+}
+
+test "a file that isn't a diagram is left alone" with scenarios {
+  with_example(() => {
+    write_file("list.txt", "milk")
+    expect start_command("list.txt", has_terminal: true).wait_for_exit(10s) == 2
+    expect read_file("list.txt") == "milk"
+  })
+}
+
 test "a file with a bad promise is refused by every command, and nothing is written"
     with scenarios {
   (box, bad) = each(
@@ -186,12 +139,5 @@ test "a file with a bad promise is refused by every command, and nothing is writ
     app = start_command("d.json", has_terminal: true)
     expect app.wait_for_exit(10s) == 2 and app.terminal_output().contains("isn't a diagram: ")
     expect all_files() == before
-  })
-}
-
-test "--check compares another diagram as it does any file" with scenarios {
-  with_example(() => {
-    write_file("e.json", relabeled_file())
-    expect run_command("d.json --check --out e.json").exit_code == 1
   })
 }
