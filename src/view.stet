@@ -7,7 +7,7 @@ import ./keys
 import ./promise_page
 import ./results
 
-const hop_time = 250ms
+pub const hop_time = 250ms
 const max_notice_rows = 4
 const prompt_style = Style { color: :cyan, bold: true }
 

@@ -1,34 +1,15 @@
 // A Session runs the view with no terminal.
 import random
 import unicode
-import ./diagram { Diagram, Node, Place, Promise }
+import ./diagram { Diagram, Place, Promise }
 import ./promises
 import ./report
 import ./saved
 import ./sketches { promise_of, promised_shop, shop, sketch, tangle, with_promises }
 import ./topics { Topic }
 import ./traces
-
-data Editor { app: App, session: ui.Session }
-
-fn Editor.new(diagram: Diagram, size: (Int, Int) = (80, 24)) -> Editor {
-  Editor { app: App.new("test.json", diagram), session: ui.Session.new(size) }
-}
-
-fn Editor.frame(edit self) -> tui.Frame {
-  @session.render((edit provider) => with ui.View = edit provider { show(edit @app) })
-}
-
-// Returns the screen after these keys. An Esc among them is a key of its own, and main.tests has
-// Alt.
-fn Editor.press(edit self, keys: Str) -> Text {
-  @session.send_keys(keys, uses_alt: false)
-  @frame().text()
-}
-
-fn Editor.highlighted(edit self) -> List<Text> {
-  ui.highlighted_text(@frame()).lines().map(line => Text(line.trim()))
-}
+import ./view_tests/edit_model { Edit, Model, edit_both }
+import ./view_tests/session { Editor, erase_line, page_down }
 
 test "the cursor moves from box to box, and stops at the edge" {
   var editor = Editor(shop())
@@ -56,17 +37,6 @@ test "a screen of any size can be drawn" (columns: u8, rows: u8) {
   var editor = Editor(shop(), (Int(columns), Int(rows)))
   expect editor.press("ljj").lines().size <= rows
   expect editor.press("sC").lines().size <= rows and editor.press("\r").lines().size <= rows
-}
-
-// Returns the screen once the sample that these keys send has landed.
-fn Editor.send(edit self, keys: Str) -> Text {
-  _ = @press(keys)
-  while @app.is_in_flight() {
-    @session.advance(hop_time)
-    _ = @frame()
-  }
-
-  @frame().text()
 }
 
 test "the list says where each sample goes" {
@@ -220,10 +190,6 @@ test "the box under the cursor says what gets to it" {
   expect editor.press("llj").contains("europe gets order.eu.paid (2 copies)\n")
 }
 
-fn Editor.diagram(self) -> Diagram { @app.sheet.diagram }
-
-const erase_line = "\x15"
-
 test "boxes are placed at the cursor, and a new publisher asks for its samples" {
   var editor = Editor(Diagram.new())
   _ = editor.press("p shop \ra.b, c\rlrquick\rljuq\r")
@@ -351,113 +317,6 @@ test "whatever is typed, the diagram can be saved, and undo gets back to the sta
 
   _ = editor.press("\x1b{"z".repeat(editor.app.past.size)}")
   expect editor.diagram() == shop()
-}
-
-// A model of the diagram, whose arrows name their boxes, so that nothing is ever renumbered.
-data Link { from: Text, to: Text, label: Text }
-data Model { boxes: List<Node>, links: List<Link> }
-
-fn Model.of(diagram: Diagram) -> Model {
-  links = diagram.arrows.map(arrow => Link {
-    from: diagram.nodes[arrow.from].name,
-    to: diagram.nodes[arrow.to].name,
-    label: "{arrow.label}",
-  })
-
-  Model { boxes: diagram.nodes, links }
-}
-
-fn Model.sorted(self) -> Model { Model { ..self, links: @links.sorted_by(link => "{link}") } }
-
-fn Model.rename_in_promises(edit self, from: Str, to: Str) {
-  for edit box in @boxes {
-    for _, edit promise in box.promises {
-      promise = Map.of_pairs(
-        promise.map((name, copies) => (Text(if name == from { to } else { name }), copies))
-      )
-    }
-  }
-}
-
-// Returns the keys that take the cursor from one place to the other.
-fn way(from: Place, to: Place) -> Text {
-  (across, down) = (to.column - from.column, to.row - from.row)
-  (if across < 0 { "h" } else { "l" }).repeat(across.abs())
-    + (if down < 0 { "k" } else { "j" }).repeat(down.abs())
-}
-
-type Edit = rename | move | set_samples | remove_box | add_arrow | relabel | remove_arrow
-
-fn Model.allows(self, change: Edit, box: Int) -> Bool {
-  match change {
-    :rename | :move | :remove_box => true
-    :set_samples => @boxes[box].kind == :publisher
-    :add_arrow => @boxes[box].kind != :queue
-    :relabel | :remove_arrow => @links.any(link => link.from == @boxes[box].name)
-  }
-}
-
-// Makes the edit in the model, at one of its boxes, and types it into the editor. No box has
-// `fresh` as its name or its row.
-fn edit_both(
-  edit model: Model,
-  edit editor: Editor,
-  change: Edit,
-  fresh: Int,
-  edit rng: random.Rng,
-) {
-  suitable = List.filled_by(model.boxes.size, at => at).filter(at => model.allows(change, at))
-  at = rng.choice(suitable) else return
-  box = copy model.boxes[at]
-  _ = editor.press(way(editor.app.cursor, box.place))
-  match change {
-    :rename => {
-      _ = editor.press("\r{erase_line}{fresh}\r")
-      model.boxes[at].name = "{fresh}"
-      if box.kind is :queue { model.rename_in_promises(box.name, "{fresh}") }
-      for edit link in model.links {
-        if link.from == box.name { link.from = "{fresh}" }
-        if link.to == box.name { link.to = "{fresh}" }
-      }
-    }
-    :move => {
-      model.boxes[at].place = Place { column: rng.below(4), row: fresh }
-      _ = editor.press("m{way(box.place, model.boxes[at].place)}\r")
-    }
-    :set_samples => {
-      _ = editor.press("t{erase_line}{fresh}\r")
-      model.boxes[at].samples = [Topic { words: ["{fresh}"] }]
-      model.boxes[at].promises = Map()
-    }
-    :remove_box => {
-      _ = editor.press("x")
-      model.boxes.remove(at)
-      model.links.retain(link => link.from != box.name and link.to != box.name)
-    }
-    :add_arrow => {
-      target = model.boxes[rng.below(model.boxes.size)]
-      if target.kind is :publisher { return }
-      _ = editor.press("a{way(box.place, target.place)}\r{fresh}\r")
-      model.links.push(Link { from: box.name, to: target.name, label: "{fresh}" })
-    }
-    :relabel | :remove_arrow => {
-      exits = model.links.count(link => link.from == box.name)
-
-      // The arrow that has to change is the one that the screen says is picked.
-      screen = editor.press("\t".repeat(1 + rng.below(exits)))
-      picked = model.links.find_where(link => {
-        link.from == box.name and screen.contains("\n{link.label} to {link.to} carries ")
-      }) else panic("the screen names none of the box's arrows")
-
-      if change is :relabel {
-        _ = editor.press("\r{erase_line}{fresh}\r")
-        model.links[picked].label = "{fresh}"
-      } else {
-        _ = editor.press("x")
-        model.links.remove(picked)
-      }
-    }
-  }
 }
 
 test "a typed edit changes just what was picked, asks to be saved, and can be undone" (seed: u64) {
@@ -623,18 +482,6 @@ fn wide_fan() -> Diagram {
 }
 
 fn fan_queue(at: Int) -> Text { "{"q".repeat(18)}{at.zero_pad(2)}" }
-
-const page_down = "\x1b[6~"
-
-// Returns each screen on the way to the end of the picked sample's details.
-fn Editor.read_down(edit self, key: Str) -> Text {
-  var screens: List<Text> = [@press("")]
-  loop {
-    next = @press(key)
-    if screens.has(next) { return screens.join("\n") }
-    screens.push(next)
-  }
-}
 
 test "s lists every sample with its standing, and shows what differs for the picked one" {
   var editor = Editor(promised_shop())
