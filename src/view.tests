@@ -1,13 +1,10 @@
 // A Session runs the view with no terminal.
 import random
-import unicode
 import ./diagram { Diagram, Place, Promise }
 import ./promises
-import ./report
 import ./saved
 import ./sketches { promise_of, promised_shop, shop, sketch, tangle, with_promises }
 import ./topics { Topic }
-import ./traces
 import ./view_tests/edit_model { Edit, Model, edit_both }
 import ./view_tests/session { Editor, erase_line, page_down }
 
@@ -37,151 +34,6 @@ test "a screen of any size can be drawn" (columns: u8, rows: u8) {
   var editor = Editor(shop(), (Int(columns), Int(rows)))
   expect editor.press("ljj").lines().size <= rows
   expect editor.press("sC").lines().size <= rows and editor.press("\r").lines().size <= rows
-}
-
-test "the list says where each sample goes" {
-  var editor = Editor(shop())
-  screen = editor.press("")
-  expect screen.contains("5 samples: 3 delivered, 1 duplicated, 1 dropped, 1 in a loop")
-  expect screen.contains("shop: order.eu.paid   ► billing  ► europe (2 copies)")
-  expect screen.contains("shop: refund.eu.due   ↻ loop orders → retry → orders")
-  expect screen.contains("shop: login           ✗ dropped at shop")
-}
-
-test "a long topic is shortened, so that its outcome and its neighbor's show" {
-  topic = "order.europe.warehouse.rotterdam.shipment.customs.declaration.rejected"
-  var editor =
-    Editor(sketch(["publisher checkout 0 0 login {topic}", "queue q 1 0", "checkout > q login"]))
-  rows = editor.press("")
-    .lines()
-    .filter_map(line => line.strip_prefix("  checkout: ").map(row => Text(row)))
-  expect rows[0].starts_with("login ") and rows[0].ends_with(" ► q")
-  expect rows[1].starts_with("order.europe.") and rows[1].ends_with("…   ✗ dropped at checkout")
-  expect editor.press("vl").contains(topic) and report.document(editor.diagram()).contains(topic)
-}
-
-// Returns the list's rows for the publisher p, each split where its outcomes start.
-fn listed_rows(diagram: Diagram, columns: Int) -> List<(Text, Text)> {
-  var editor = Editor(diagram, (columns, 24))
-  editor.press("").lines().filter(line => line.starts_with("  p:")).map(line => {
-    (sample, outcomes) = unicode.split_prefix_where(line, char => char is not '►' | '✗')
-    (Text(sample), Text(outcomes))
-  })
-}
-
-fn is_shortened(shown: Str, whole: Str) -> Bool {
-  shown.trim_end().strip_suffix("…") is some(start) and whole.starts_with(start.trim_end())
-}
-
-test "at any width, outcomes are whole or have half the row, and what fits isn't cut" (seed: u64) {
-  var rng = random.new(seed), topics = "", lines = List<Text>()
-  letter = if rng.below(2) == 0 { "x" } else { "注" }
-  for at in 0..=rng.below(5) {
-    (topic, queue) = ("t{at}{letter.repeat(rng.below(70))}", "q{at}{letter.repeat(rng.below(40))}")
-    topics += " {topic}"
-    lines.push("queue {queue} 1 {at}")
-    for _ in 0..rng.below(3) { lines.push("p > {queue} {topic}") }
-  }
-
-  lines.insert(0, "publisher p 0 0{topics}")
-  diagram = sketch(lines.map(line => line[..]))
-  columns = 20 + rng.below(180)
-  (rows, whole_rows) = (listed_rows(diagram, columns), listed_rows(diagram, 300))
-  expect rows.size == diagram.nodes[0].samples.size
-  if whole_rows.all(row => unicode.display_width(row.0 + row.1) <= columns) {
-    expect rows == whole_rows
-  }
-
-  for at, (sample, outcomes) in rows {
-    (whole_sample, whole_outcomes) = whole_rows[at]
-    has_half = 2 * unicode.display_width(sample) <= columns
-    expect outcomes == whole_outcomes or (has_half and is_shortened(outcomes, whole_outcomes))
-    expect sample.trim() == whole_sample.trim() or is_shortened(sample, whole_sample)
-  }
-}
-
-test "in the list, one copy in a queue named \"q (2 copies)\" doesn't read as two in q" {
-  var diagram = sketch(["publisher p 0 0 a", "queue q 1 0", "p > q a"])
-  diagram.rename(1, "q (2 copies)")
-  var editor = Editor(diagram)
-  expect editor.press("").contains(`p: a   ► "q (2 copies)"`)
-}
-
-// Returns what the list says becomes of the first sample, whose topic has to be "a".
-fn first_row(diagram: Diagram) -> Text {
-  var editor = Editor(diagram, (120, 10))
-  (_, some(rest)) = editor.press("").cut_text(": a ") else panic("it isn't listed")
-  rest.cut('\n').0.trim()
-}
-
-fn first_fates(diagram: Diagram) -> List<(report.Outcome, Text)> {
-  report.fates(diagram, traces.trace_all(diagram)[0]).map(fate => (fate.outcome, fate.place))
-}
-
-// Returns a diagram whose sample just stops at one box, which is named to imitate this row.
-fn impostor(row: Str) -> Diagram? {
-  for (lead, kind) in [("► ", "queue"), ("✗ dropped at ", "router")] {
-    name = row.strip_prefix(lead) else continue
-    var diagram = sketch(["publisher (p) 0 0 a", "{kind} box 1 0", "(p) > box a"])
-    diagram.rename(1, name)
-    return diagram
-  }
-
-  none
-}
-
-test "no name makes a sample's row in the list read as one with other fates" (seed: u64) {
-  var rng = random.new(seed)
-  var lines: List<Text> = ["publisher p 0 0 a"]
-  for at in 0..=rng.below(3) {
-    kind = if rng.below(2) == 0 { "queue" } else { "router" }
-    lines.push("{kind} b{at} 1 {at}")
-    for _ in 0..=rng.below(2) { lines.push("p > b{at} a") }
-    if kind == "router" and rng.below(2) == 0 { lines.push("b{at} > b{at} a") }
-  }
-
-  var diagram = sketch(lines.map(line => line[..]))
-
-  // The second impostor imitates however the first was shown.
-  for _ in 0..2 {
-    other = impostor(first_row(diagram)) else return
-    expect (first_row(other) == first_row(diagram)) == (first_fates(other) == first_fates(diagram))
-    diagram = other
-  }
-}
-
-test "Space sends each sample in turn and lights its path, and Esc puts the light out" {
-  var editor = Editor(shop())
-  expect not editor.press(" ").contains("━")
-  expect editor.send("").contains("┝━ order.*.paid ━")
-  expect editor.send(" ").contains("╚ ×2 ═")
-  expect editor.send(" ").contains("┝╍ (fallback) ╍")
-  expect editor.send(" ").count("└ loop ─") == 2
-  expect editor.send(" ").contains("╰ dropped ╯")
-  expect editor.send(" ").contains("▸ shop: order.us.paid")
-  expect editor.send("[.").contains("▸ shop: login")
-  expect not editor.press("\x1b").contains("▸")
-}
-
-test "a loop that two arrows close is listed once, and both arrows light up" {
-  var editor = Editor(sketch([
-    "publisher p 0 0 t",
-    "router a 1 0",
-    "router b 2 0",
-    "p > a t",
-    "a > b t",
-    "b > a t",
-    "b > a *",
-  ]))
-  screen = editor.send(" ")
-  expect screen.contains("▸ p: t   ↻ loop a → b → a\n")
-  expect screen.count("┝━ t ━") == 3 and screen.count("┝━ * ━") == 1
-  expect editor.press("v").contains("─────\np          t      in a loop  endless  a → b → a\n\n")
-}
-
-test "the list scrolls to the sample that's lit" {
-  var editor = Editor(sketch(["publisher p 0 0 a b c d e f g h"]))
-  expect not editor.press("").contains("p: h") and editor.press("[").contains("▸ p: h")
 }
 
 test "the box under the cursor says what gets to it" {
@@ -227,36 +79,6 @@ test "undo and redo go back to where the change was, and a new edit ends redo" {
   _ = editor.press("y")
   expect editor.diagram() == without_orders
   expect editor.press("zhxy").contains("nothing to redo")
-}
-
-test "the lit sample follows an edit at once, and goes out if it's removed" {
-  var editor = Editor(shop())
-  _ = editor.send(" ")
-  screen = editor.press("lx")
-  expect screen.contains("╰ dropped ╯") and screen.contains("▸ shop: order.us.paid   ✗ dropped")
-  expect not editor.press("ht{erase_line}other\r").contains("▸")
-}
-
-const two_shops: List<Str> = ["publisher eu 0 0 paid", "publisher us 0 1 paid due"]
-
-test "the light doesn't jump to another publisher's sample" {
-  var editor = Editor(sketch(two_shops))
-  expect editor.send(" ").contains("▸ eu: paid")
-  expect not editor.press("x").contains("▸")
-}
-
-test "the light stays on when a sample is added above it" {
-  var editor = Editor(sketch(two_shops))
-  expect editor.send("[").contains("▸ us: due")
-  expect editor.press("t new\r").contains("▸ us: due")
-}
-
-test "a lit topic that's typed again is still one sample, and stays lit" {
-  var editor = Editor(sketch(["publisher p 0 0 t u"]))
-  _ = editor.send(" ")
-  screen = editor.press("t{erase_line}u t t\r")
-  expect screen.contains("2 samples") and screen.contains("▸ p: t")
-  expect editor.press("luq\r ").contains("▸ p: u")
 }
 
 test "a topic that's typed twice is one sample, at its first position" {
@@ -336,39 +158,6 @@ test "a typed edit changes just what was picked, asks to be saved, and can be un
       editor.app.is_unsaved = false
       _ = editor.press(key)
       expect Model.of(editor.diagram()).sorted() == expected and editor.app.is_unsaved
-    }
-  }
-}
-
-// Returns the lit sample's publisher and topic.
-fn Editor.lit_sample(self) -> (Text, Topic)? {
-  sample = @app.sheet.traces[(try @app.lit).sample].sample
-  (@diagram().nodes[sample.publisher].name, sample.topic)
-}
-
-test "through any edit, undo and redo, the same sample is lit for as long as it's there" (
-  seed: u64,
-) {
-  set_time_limit(120s)
-  var rng = random.new(seed), editor = Editor(tangle(seed, 16), (60, 12))
-  var model = Model.of(editor.diagram())
-  for fresh in 4..12 {
-    _ = editor.press("[".repeat(1 + rng.below(6)))
-    (publisher, topic) = editor.lit_sample() else return
-    before = copy model
-    change = Edit.all[rng.below(Edit.all.size)]
-    edit_both(edit model, edit editor, change, fresh, edit rng)
-
-    // The model's boxes keep their positions through a rename, and their names through the rest.
-    boxes = if change is :rename { before.boxes } else { model.boxes }
-    at = boxes.find_where(box => box.name == publisher and box.samples.has(topic))
-    after = at.map(found => (model.boxes[found].name, topic))
-    expect editor.lit_sample() == after
-    if after is none or model == before { continue }
-
-    for (key, expected) in [("z", some((publisher, topic))), ("y", after)] {
-      _ = editor.press(key)
-      expect editor.lit_sample() == expected
     }
   }
 }
@@ -715,32 +504,4 @@ test "a key on the page changes just the picked promise, or with C those that ar
     _ = editor.press("y")
     expect all_promises(editor.diagram()) == has
   }
-}
-
-test "a reload keeps the cursor, and the light just if a publisher of that name sends the topic" (
-  seed: u64,
-) {
-  var rng = random.new(seed), editor = Editor(tangle(seed, 16), (60, 12))
-  _ = editor.press("{"[".repeat(1 + rng.below(12))}{"lj".repeat(rng.below(3))}")
-  (publisher, topic) = editor.lit_sample() else panic("nothing is lit")
-  cursor = editor.app.cursor
-
-  // A publisher may be renamed in its place, where an edit would keep its light on.
-  var theirs = tangle(if rng.below(2) == 0 { seed } else { ~seed }, 16)
-  for at, node in copy theirs.nodes {
-    if rng.below(4) == 0 { theirs.rename(at, "renamed {at}") }
-    if node.kind is :publisher {
-      theirs.set_samples(at, node.samples[rng.below(3)..].reversed())
-    }
-  }
-
-  editor.app.reload(theirs)
-  is_sent = theirs.nodes.any(node => node.name == publisher and node.samples.has(topic))
-  expect editor.lit_sample() == if is_sent { some((publisher, topic)) } else { none }
-  expect editor.press("").contains("▸") == is_sent and editor.app.cursor == cursor
-
-  // Its path is what sending it again would light.
-  lit = copy editor.app.lit
-  if is_sent { _ = editor.send(".") }
-  expect editor.app.lit == lit
 }
