@@ -61,6 +61,14 @@ for output in [open("page.md", "wb", buffering=0), tempfile.TemporaryFile("wb", 
     subprocess.run(command, stdout=output, check=True, timeout=60)
     assert Path(f"/dev/fd/{output.fileno()}").read_bytes() == b"# Routing\n" + Path("one.txt").read_bytes()
 
+# Standard output may also be another diagram, which isn't added to.
+OTHER = DIAGRAM.replace(b"log", b"audit")
+Path("other.json").write_bytes(OTHER)
+with open("other.json", "ab") as output:
+    refused = subprocess.run(command, stdout=output, stderr=subprocess.PIPE, timeout=60)
+assert refused.returncode == 2 and b"the export would overwrite another diagram" in refused.stderr
+assert Path("other.json").read_bytes() == OTHER
+
 # The editor exports what it read from a pipe, though there's nothing left there to compare it with.
 reader, writer = os.pipe()
 os.write(writer, DIAGRAM)

@@ -28,6 +28,38 @@ test "a diagram in another folder is exported to the working folder" with scenar
   })
 }
 
+test "the export's name leaves out the diagram's folder and one .json, and no more" with scenarios {
+  with_files([("docs/plan.v2", example_file), ("a.json.json", example_file)], () => {
+    for (arguments, document) in [
+      ("docs/plan.v2 --export", "plan.v2.routing.txt"),
+      ("a.json.json --export", "a.json.routing.txt"),
+      ("a.json.json --export -o o.txt", "o.txt"),
+    ] {
+      expect run_command(arguments) == CommandResult {}
+      expect read_file(document) == report.document(example())
+    }
+  })
+}
+
+test "an export through a link into another folder is refused, but --out can name the real file"
+    with scenarios {
+  with_files([("d.json", example_file), ("docs/r.txt", "old\n")], () => {
+    main_host().run_function(() => {
+      file_details.make_symlink("docs/r.txt", "d.routing.txt") catch e { panic("{e}") }
+    })
+
+    refused = run_command("d.json --export")
+    expect refused.exit_code == 2 and refused.stderr.contains("d.routing.txt")
+    expect read_file("docs/r.txt") == "old\n"
+
+    expect run_command("d.json --export --out docs/r.txt") == CommandResult {}
+    expect read_file("docs/r.txt") == report.document(example())
+    main_host().run_function(() => {
+      expect file_details.link_target("d.routing.txt") == "docs/r.txt".bytes
+    })
+  })
+}
+
 test "whatever fails, the document is whole or isn't there" with scenarios {
   with_example(() => check_all_or_nothing("d.json --export"))
 }

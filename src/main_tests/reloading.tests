@@ -55,6 +55,34 @@ test "R keeps the lit sample and the cursor's place, and undo starts afresh" wit
   })
 }
 
+test "R leaves the picture where I've scrolled it" with scenarios {
+  with_example(() => {
+    app = open("d.json")
+    app.type_text("JL")
+    write_file("d.json", relabeled_file())
+    press(app, "R", "Reloaded")
+    expect not screen(app).contains("│ shop")
+    press(app, "h", "│ shop")
+    expect screen(app).contains("order.*.payed")
+  })
+}
+
+test "R keeps the light through my edit and theirs, and doesn't rescue what I'd saved"
+    with scenarios {
+  with_example(() => {
+    app = open("d.json")
+    press(app, "]]", "▸ shop: order.eu.paid")
+    app.type_text("llx")
+    wait(1s)
+    expect saved_diagram("d.json").node_named("billing") is none
+
+    write_file("d.json", relabeled_file())
+    press(app, "R", "Reloaded")
+    expect screen(app).contains("▸ shop: order.eu.paid")
+    expect quit(app) == 0 and read_file("d.json") == relabeled_file() and all_files().size == 1
+  })
+}
+
 test "R puts out the light of a publisher that's renamed, and judges the file's promises"
     with scenarios {
   with_example(() => {

@@ -23,6 +23,32 @@ test "just looking writes nothing" with scenarios {
   })
 }
 
+test "entering a name, topics, a place or a label as it was is no edit" with scenarios {
+  one_line = example_file.replace("\n", "")
+  with_files([("d.json", one_line)], () => {
+    app = open("d.json")
+    press(app, "\r\r" + "t\r" + "m\r" + "\t\r\r" + "z", "there's nothing to undo")
+    expect quit(app) == 0 and read_file("d.json") == one_line and all_files().size == 1
+  })
+}
+
+test "the Delete key removes a promise, an arrow or a box, as x does" with scenarios {
+  delete = each("\x1b[3~", "x")
+  with_example(() => {
+    app = open("d.json")
+    press(app, "sC{delete}", "3 promises: 3 kept, 0 broken")
+    app.type_text("s\t{delete}ll{delete}")
+    expect quit(app) == 0
+
+    left = saved_diagram("d.json")
+    expect left.nodes.size == 5 and left.node_named("billing") is none
+    expect left.arrows.map(arrow => "{arrow.label}")
+      == ["order.*", "order.eu.*", "*.eu.paid", "(fallback)", "refund.*.*", "(fallback)"]
+    expect left.nodes[0].promises.map((topic, _) => "{topic}")
+      == ["order.eu.paid", "order.eu", "login"]
+  })
+}
+
 test "a topic that a file lists twice has one row, and looking leaves the file alone"
     with scenarios {
   with_example(() => {

@@ -48,6 +48,16 @@ test "a change is saved before Ctrl-Z suspends the editor" with scenarios {
   })
 }
 
+test "a change is saved though Ctrl-C comes in the same write as its Enter" with scenarios {
+  with_example(() => {
+    app = open("d.json")
+    press(app, "jjjuspare", "queue: spare")
+    app.type_text("\r\x03")
+    expect app.wait_for_exit(10s) == 130 and saved_diagram("d.json") == example_with("spare")
+    expect all_files().keys() == ["d.json"]
+  })
+}
+
 type Leaving = typed(Text) | signal(unix.SignalKind)
 
 fn leave(app: HostProcess, way: Leaving) {
@@ -137,6 +147,15 @@ test "a diagram in another folder is rescued to the working folder" with scenari
     write_file("docs/d.json", relabeled_file())
     press(app, add_queue("spare"), "Not saved")
     expect quit(app) == 2 and saved_diagram("d.rescue.json") == example_with("spare")
+  })
+}
+
+test "a rescue file's name keeps any ending but .json" with scenarios {
+  with_files([("docs/plan.v2", example_file)], () => {
+    app = open("docs/plan.v2")
+    write_file("docs/plan.v2", relabeled_file())
+    app.type_text(add_queue("spare"))
+    expect quit(app) == 2 and saved_diagram("plan.v2.rescue.json") == example_with("spare")
   })
 }
 
