@@ -96,7 +96,7 @@ fn reload_if_asked(paths: Paths, edit state: State) {
 fn write_files(paths: Paths, edit state: State, is_suspending: Bool) {
   // The timer won't run while Ctrl-Z has the program stopped, and an export needs the diagram to
   // have a file.
-  is_urgent = is_suspending or (state.app.wants_export and state.file.is_new)
+  is_urgent = is_suspending or (state.app.wants_export and state.file is :not_created)
   if state.app.is_unsaved and (ui.every("save", save_interval) or is_urgent) {
     save(paths, edit state) catch e { state.app.save_problem = "{e}" }
   }

@@ -37,14 +37,15 @@ fn decode(contents: [u8]) -> Diagram {
 
 pub fn read_diagram(path: Path) -> Diagram { decode(io.read(path)) }
 
-// A diagram's file while it's being edited.
-pub type OpenFile {
-  // The version that the editor last read or saved. Any other is someone else's.
-  own_contents: Frozen<List<u8>>? = none,
-  // A save may only create the file if the editor has never found one there, whoever wrote it.
-  pub readonly is_new: Bool = false,
-  is_from_pipe: Bool = false,
-}
+// What the editor knows of a diagram's file. Its own version is the one that it last read or saved,
+// and any other is someone else's.
+pub type OpenFile =
+  // The editor has never found a file there, and only then may a save create one.
+  | not_created
+  // Another program created a new diagram's file, so no version is the editor's own.
+  | created_elsewhere
+  | own(contents: Frozen<List<u8>>)
+  | from_pipe(contents: Frozen<List<u8>>)
 
 fn is_pipe_or_device(path: Path) -> Bool {
   io.stat(path) is some(stat) and stat.kind is not :file | :folder
@@ -52,14 +53,14 @@ fn is_pipe_or_device(path: Path) -> Bool {
 
 fn open_existing(path: Path) -> (OpenFile, Diagram) {
   is_from_pipe = is_pipe_or_device(path)
-  contents = io.read(path)
-  (OpenFile { own_contents: Frozen.of(contents), is_from_pipe }, decode(contents))
+  contents = Frozen.of(io.read(path))
+  (if is_from_pipe { :from_pipe(contents) } else { :own(contents) }, decode(contents.value))
 }
 
 // A file that's missing is an empty diagram, and isn't created until that's changed.
 pub fn open(path: Path) -> (OpenFile, Diagram) {
   open_existing(path) catch io.Error { reason: :missing, .. } {
-    (OpenFile { is_new: true }, Diagram.new())
+    (OpenFile.not_created, Diagram.new())
   }
 }
 
@@ -74,9 +75,19 @@ fn read_plain_file(path: Path) -> List<u8>? {
   if io.stat(path)?.kind == :file { io.read(path) } else { none }
 }
 
-fn OpenFile.check_own(edit self, found: [u8]) {
-  @is_new = false
-  if not (@own_contents is some(own) and own.value == found) { fail Failure.changed_elsewhere }
+// In these two, `found` is what's in the file now, or none if it's missing.
+fn OpenFile.note_if_created(edit self, found: [u8]?) {
+  if self is :not_created and found is not none { self = :created_elsewhere }
+}
+
+// Fails if another program has written, moved or removed the file.
+fn OpenFile.check_untouched(self, found: [u8]?) {
+  match found {
+    some(bytes) => if not (self is :own(mine) | :from_pipe(mine) and mine.value == bytes) {
+      fail Failure.changed_elsewhere
+    }
+    none => if self is not :not_created { fail Failure.removed }
+  }
 }
 
 // The screen is frozen while a save waits for another editor's.
@@ -85,21 +96,21 @@ const max_wait = 2s
 pub fn OpenFile.save(edit self, path: Path, diagram: Diagram) {
   contents = saved.encode(diagram).into_bytes()
   io.update(path, wait: max_wait, found => {
-    match found {
-      // If someone else has saved this very diagram, nothing is written.
-      some(bytes) => if bytes != contents { @check_own(bytes) }
-      none => if not @is_new { fail Failure.removed }
+    // If someone else has saved this very diagram, nothing is written.
+    if found != contents {
+      @note_if_created(found)
+      @check_untouched(found)
     }
 
     copy contents
   }) catch io.Error(e) {
     // It may have been written even so. Unless it can be read back, that isn't taken on trust.
     is_written = (read_plain_file(path) == contents) catch _ { false }
-    if is_written { self = OpenFile { own_contents: Frozen.of(contents) } }
+    if is_written { self = :own(Frozen.of(contents)) }
     fail e
   }
 
-  self = OpenFile { own_contents: Frozen.of(contents) }
+  self = :own(Frozen.of(contents))
 }
 
 // Writes the diagram to the first free rescue file in the working folder, and returns its path. The
@@ -132,14 +143,12 @@ fn file_name(path: Path) -> Text {
 
 // A new diagram has no file yet, and only `is_within` can compare paths that lead to nothing. But
 // it fails on a pipe, so it's kept for that case.
-fn Paths.check_apart(self) {
-  are_one_file = if io.exists(@document) or io.exists(@diagram) {
+fn Paths.are_one_file(self) -> Bool {
+  if io.exists(@document) or io.exists(@diagram) {
     io.is_same_file(@document, @diagram)
   } else {
     io.is_within(@document, @diagram)
   }
-
-  if are_one_file { fail Failure.same_file }
 }
 
 // Fails if the file can't be read, since it may be a diagram. A pipe or a device isn't read.
@@ -156,7 +165,7 @@ pub fn holds_diagram(path: Path) -> Bool {
 }
 
 pub fn export(paths: Paths, diagram: Diagram) {
-  paths.check_apart()
+  if paths.are_one_file() { fail Failure.same_file }
 
   // This can take seconds, in which a diagram could appear, so it comes before the check.
   document = report.document(diagram)
@@ -167,12 +176,13 @@ pub fn export(paths: Paths, diagram: Diagram) {
 // If the diagram's file has changed or isn't there, the document may be newer than what's on the
 // screen. A pipe can't be read a second time, so what came from one is taken to be current.
 pub fn OpenFile.export(edit self, paths: Paths, diagram: Diagram) {
-  if read_plain_file(paths.diagram) is some(found) {
-    @check_own(found)
-  } else if not @is_from_pipe {
-    if not @is_new { fail Failure.removed }
-    paths.check_apart()
-    fail Failure.no_file_yet
+  found = read_plain_file(paths.diagram)
+  @note_if_created(found)
+  if not (self is :from_pipe(_) and found is none) { @check_untouched(found) }
+
+  if self is :not_created {
+    // Where both reasons apply, this gives the one that a first edit wouldn't cure.
+    fail if paths.are_one_file() { Failure.same_file } else { Failure.no_file_yet }
   }
 
   export(paths, diagram)
