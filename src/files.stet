@@ -70,9 +70,13 @@ pub fn reopen(path: Path) -> (OpenFile, Diagram) {
   open_existing(path)
 }
 
-// Returns none unless there's a plain file, since a read of a pipe could wait for ever.
+// Returns none unless there's a plain file. Ask before a read, since a pipe's could wait for ever.
+fn plain_file_size(path: Path) -> Int? {
+  if io.stat(path) is some(stat) and stat.kind is :file { stat.size } else { none }
+}
+
 fn read_plain_file(path: Path) -> List<u8>? {
-  if io.stat(path)?.kind == :file { io.read(path) } else { none }
+  if plain_file_size(path) is none { none } else { io.read(path) }
 }
 
 // In these two, `found` is what's in the file now, or none if it's missing.
@@ -124,7 +128,9 @@ pub fn rescue(name: Str, diagram: Diagram, reserved: Path? = none) -> Path {
   loop {
     number += 1
     path: Path = if number == 1 { "./{name}.rescue.json" } else { "./{name}.{number}.rescue.json" }
-    if reserved is some(other) and file_name(other) == file_name(path) { continue }
+    if reserved is some(other) and file_name(other.display()) == file_name(path.display()) {
+      continue
+    }
 
     // A name is busy while another editor is taking it.
     io.save_new(path, contents, wait: 0s) catch io.Error { reason: :exists | :busy, .. } {
@@ -135,9 +141,8 @@ pub fn rescue(name: Str, diagram: Diagram, reserved: Path? = none) -> Path {
   }
 }
 
-fn file_name(path: Path) -> Text {
-  shown = path.display()
-  (before_slash, after_slash) = shown.cut_last('/')
+pub fn file_name(path: Str) -> Str {
+  (before_slash, after_slash) = path.cut_last('/')
   after_slash else before_slash
 }
 
@@ -153,7 +158,7 @@ fn Paths.are_one_file(self) -> Bool {
 
 // Fails if the file can't be read, since it may be a diagram. A pipe or a device isn't read.
 pub fn holds_diagram(path: Path) -> Bool {
-  if not (io.stat(path) is some(stat) and stat.kind is :file and stat.size > 0) { return false }
+  if plain_file_size(path) is none | some(0) { return false }
 
   // An older export can have hundreds of megabytes, and its start is enough to tell.
   if io.open(path).read_exact(0, 64) is some(start) and not saved.could_start(start) {

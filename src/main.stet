@@ -82,8 +82,7 @@ fn run(options: Options, chosen: Paths) -> u8 {
 
 fn main() -> u8 {
   options = cli.read<Options>("routemap") catch e { return cli.report(e) }
-  (before_slash, after_slash) = options.diagram.text().cut_last('/')
-  name = (after_slash else before_slash).trim_suffix(".json")
+  name = files.file_name(options.diagram.text()).trim_suffix(".json")
   chosen = Paths {
     diagram: options.diagram.path(),
     document: if options.out is some(file) { file.path() } else { "./{name}.routing.txt" },
