@@ -28,38 +28,64 @@ pub UnusableTerminal is Shown {
   fn text(self) -> Text { "can't use the terminal: {@reason}" }
 }
 
-// A save that fails is tried again at the timer's next beat.
-fn save_if_due(paths: Paths, edit state: State, is_suspending: Bool) {
-  // The timer won't run while Ctrl-Z has the program stopped, and an export needs the diagram to
-  // have a file.
-  is_urgent = is_suspending or (state.app.wants_export and state.file is :not_created)
-  if state.app.is_unsaved and (ui.every("save", save_interval) or is_urgent) {
-    filing.save_or_warn(paths, edit state)
-  }
-}
+// The editor stops in this order, which keeps the diagram safe even if a signal leaves only
+// `time_to_stop`, and the terminal has stalled.
+pub fn run(paths: Paths) -> ui.Ending {
+  var state = filing.open(paths), last_save = LastSave.done
 
-// Returns true if a signal has arrived or the terminal has closed.
-fn is_stopped(signals: SignalQueue) -> Bool {
-  received = signals.next(wait: 0s)
-  exit_by(received)
-  received is not none or tasks.is_canceled() or not Terminal.is_terminal(:output)
-}
+  // Signals are caught from here to the very end, so that none ends the program between two steps.
+  sockets.receive_signals(ending_signals, _ => {
+    ending = on_screen((screen, signals) => with Backlog = Unsent {} {
+      // 1. The view ends, at q, Ctrl-C, a signal or the terminal closing. Its output goes through
+      //    the backlog, so a stalled terminal can't keep it from noticing a signal.
+      view_ending = run_view(paths, edit state, screen, signals)
 
-fn run_pass(paths: Paths, edit state: State, signals: SignalQueue) {
-  var is_suspending = false
-  ui.intercept_keys(event => {
-    is_suspending = event is :key(:char('z'), :ctrl)
+      // 2. The diagram is saved or rescued. This has to come before any wait for the terminal.
+      despite_signals(() => last_save = filing.save_or_rescue(paths, edit state))
 
-    // The library would work through all the keys that it has read, and use up the time to stop.
-    if not is_stopped(signals) { return false }
-    ui.quit()
-    true
+      // 3. The rest of the output is written, and `on_screen` puts the shell's screen back. Either
+      //    may block for ever.
+      backlog.write_out()
+      view_ending
+    }) catch e {
+      last_save.report(state.app.sheet.diagram)
+      fail e
+    }
+
+    // 4. A save that failed is reported, now that the message will stay on the screen. That
+    //    outranks a failure of the terminal, so the `catch` above does it too.
+    last_save.report(state.app.sheet.diagram)
+
+    // 5. Once main has returned, the program exits by the signal that stopped it, if one did.
+    ending
   })
+}
 
-  view.show(edit state.app)
-  if replace(edit state.app.wants_reload, false) { filing.reload_or_warn(paths, edit state) }
-  save_if_due(paths, edit state, is_suspending)
-  if replace(edit state.app.wants_export, false) { filing.export_or_warn(paths, edit state) }
+// Runs `f` on the full screen, and cancels it at a signal, unless `f` reads that first.
+fn on_screen(f: fn(Screen, SignalQueue) -> ui.Ending) -> ui.Ending {
+  (ending, received) = terminal.full_screen(time_to_stop, screen => {
+    // A queue outside the full screen wouldn't get the signals that that catches.
+    sockets.receive_signals(ending_signals, signals => {
+      tasks.cancel_when(() => f(screen, signals), () => set_exit_signal(signals.next()))
+    })
+  }) catch e {
+    fail UnusableTerminal { reason: "{e}" }
+  }
+
+  set_exit_signal(received)
+  ending
+}
+
+// Has the program exit by this signal, if there's one, once main has returned.
+fn set_exit_signal(received: SignalKind?) {
+  if received is some(signal) { Signals.exit_with_signal(signal) }
+}
+
+// Neither the signal that ended the view nor a second one can cut `f` short. SIGINT is dropped,
+// since `terminal.full_screen` takes that as a second Ctrl-C, and would end the program at once.
+// After any other, it still allows `time_to_stop`.
+fn despite_signals(f: fn()) {
+  sockets.ignore_signals([:int], () => tasks.uncanceled(forever, f))
 }
 
 fn run_view(paths: Paths, edit state: State, screen: Screen, signals: SignalQueue) -> ui.Ending {
@@ -72,48 +98,39 @@ fn run_view(paths: Paths, edit state: State, screen: Screen, signals: SignalQueu
   }
 }
 
-// Runs `f` on the full screen, and cancels it at a signal, unless `f` reads that first.
-fn on_screen(f: fn(Screen, SignalQueue) -> ui.Ending) -> ui.Ending {
-  (ending, received) = terminal.full_screen(time_to_stop, screen => {
-    // A queue outside the full screen wouldn't get the signals that that catches.
-    sockets.receive_signals(ending_signals, signals => {
-      tasks.cancel_when(() => f(screen, signals), () => exit_by(signals.next()))
-    })
-  }) catch e {
-    fail UnusableTerminal { reason: "{e}" }
-  }
-
-  exit_by(received)
-  ending
-}
-
-// If a signal stopped the program, it exits by that signal once main has returned.
-fn exit_by(received: SignalKind?) {
-  if received is some(signal) { Signals.exit_with_signal(signal) }
-}
-
-// Neither the signal that ended the view nor a second one can cut `f` short.
-fn despite_signals(f: fn()) {
-  sockets.ignore_signals([:int], () => tasks.uncanceled(forever, f))
-}
-
-pub fn run(paths: Paths) -> ui.Ending {
-  var state = filing.open(paths), last_save = LastSave.done
-
-  // The signals are caught to the very end, so that a second one can't cut a rescue short.
-  sockets.receive_signals(ending_signals, _ => {
-    // The last save comes before the screen is put back, which a stalled terminal can hold up.
-    ending = on_screen((screen, signals) => with Backlog = Unsent {} {
-      view_ending = run_view(paths, edit state, screen, signals)
-      despite_signals(() => last_save = filing.save_or_rescue(paths, edit state))
-      backlog.write_out()
-      view_ending
-    }) catch e {
-      last_save.report(state.app.sheet.diagram)
-      fail e
-    }
-
-    last_save.report(state.app.sheet.diagram)
-    ending
+// This runs for each key or timer.
+fn run_pass(paths: Paths, edit state: State, signals: SignalQueue) {
+  var is_suspending = false
+  ui.intercept_keys(event => {
+    is_suspending = event is :key(:char('z'), :ctrl)
+    false
   })
+
+  drop_keys_once_stopped(signals)
+  view.show(edit state.app)
+  if replace(edit state.app.wants_reload, false) { filing.reload_or_warn(paths, edit state) }
+  save_if_due(paths, edit state, is_suspending)
+  if replace(edit state.app.wants_export, false) { filing.export_or_warn(paths, edit state) }
+}
+
+// Ends the view in place of the next key, if a signal has arrived or the terminal has closed. The
+// library would work through all the keys that it has read, and use up the time to stop.
+fn drop_keys_once_stopped(signals: SignalQueue) {
+  ui.intercept_keys(_ => {
+    received = signals.next(wait: 0s)
+    set_exit_signal(received)
+    is_stopped = received is not none or tasks.is_canceled() or not Terminal.is_terminal(:output)
+    if is_stopped { ui.quit() }
+    is_stopped
+  })
+}
+
+// A save that fails is tried again at the timer's next beat.
+fn save_if_due(paths: Paths, edit state: State, is_suspending: Bool) {
+  // The timer won't run while Ctrl-Z has the program stopped, and an export needs the diagram to
+  // have a file.
+  is_urgent = is_suspending or (state.app.wants_export and state.file is :not_created)
+  if state.app.is_unsaved and (ui.every("save", save_interval) or is_urgent) {
+    filing.save_or_warn(paths, edit state)
+  }
 }
