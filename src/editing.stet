@@ -53,33 +53,52 @@ fn App.change_samples<E>(edit self, apply: fn(edit Diagram) fails E) {
   }
 }
 
-// The lit sample stays lit if it's still there, so that an edit's effect on it is seen at once.
+// Shows the outcome of an edit, an undo or a redo.
 fn App.replace_diagram(edit self, diagram: Diagram) {
   @is_unsaved = true
+  @swap_sheet(diagram, :one_edit)
+}
+
+// Why one diagram takes the place of another.
+type Cause = one_edit | reload
+
+// The lit and the picked sample stay so if they're still there, so that the effect on them is seen
+// at once.
+fn App.swap_sheet(edit self, diagram: Diagram, cause: Cause) {
+  claim @sheet.diagram == diagram
+
   before = replace(edit @sheet, Frozen.of(Sheet.new(diagram)))
   if @mode is :on_promise(picked) and picked < before.traces.size {
-    @mode = :on_promise(same_sample(before.value, picked, @sheet.value) else 0)
+    @mode = :on_promise(same_sample(before.value, picked, @sheet.value, cause) else 0)
   }
 
   lit = @lit.take() else return
-  sample = same_sample(before.value, lit.sample, @sheet.value) else return
+  sample = same_sample(before.value, lit.sample, @sheet.value, cause) else return
   @lit = Lit { sample, flight: Flight.landed(@sheet.traces[sample]) }
 }
 
-// Finds a sample again after one edit, which may have renamed or moved its publisher, but not both.
-fn same_sample(before: Sheet, was_at: Size, after: Sheet) -> Size? {
-  wanted = before.traces[was_at].sample
-  box = before.diagram.nodes[wanted.publisher]
-  publisher = try (after.diagram.node_named(box.name) else after.diagram.node_at(box.place))
-  after.traces.find_where(trace => trace.sample == Sample { ..wanted, publisher })
+// Finds a sample again, by its publisher and its topic.
+fn same_sample(before: Sheet, was_at: Size, after: Sheet, cause: Cause) -> Size? {
+  Sample { publisher, topic } = before.traces[was_at].sample
+  box = before.diagram.nodes[publisher]
+  name = match cause {
+    // An edit may have renamed or moved the publisher, but not both.
+    :one_edit => {
+      node = try (after.diagram.node_named(box.name) else after.diagram.node_at(box.place))
+      after.diagram.nodes[node].name
+    }
+    // Another program may have changed anything, so a publisher is only known by its name.
+    :reload => box.name
+  }
+
+  after.find_sample(name, topic)
 }
 
 spec fn is_lit(app: App, name: Str, topic: Topic) -> Bool {
   app.lit is some(lit) and is_sample(app.sheet.value, lit.sample, name, topic)
 }
 
-// Shows a diagram that another program wrote, with no history. Unlike an edit, that may have
-// changed anything, so a publisher is only known by its name.
+// Shows a diagram that another program wrote, with no history.
 pub fn App.reload(edit self, diagram: Diagram) {
   claim @sheet.diagram == diagram and @cursor == old @cursor
   claim @past.is_empty() and @future.is_empty()
@@ -89,14 +108,9 @@ pub fn App.reload(edit self, diagram: Diagram) {
     }
   }
 
-  before = replace(edit @sheet, Frozen.of(Sheet.new(diagram)))
+  @swap_sheet(diagram, :reload)
   @past.clear()
   @future.clear()
-
-  lit = @lit.take() else return
-  Sample { publisher, topic } = before.traces[lit.sample].sample
-  sample = @sheet.find_sample(before.diagram.nodes[publisher].name, topic) else return
-  @lit = Lit { sample, flight: Flight.landed(@sheet.traces[sample]) }
 }
 
 pub fn App.undo(edit self) {
