@@ -17,7 +17,7 @@ import ./viewport { Viewport }
 pub data Lit { sample: Size, flight: Flight }
 
 // A message that's shown until the next key.
-pub data Notice { text: Text, is_problem: Bool = false, wraps: Bool = false }
+pub data Notice { text: Text, is_problem: Bool = false, wraps: Bool }
 
 pub data App {
   title: Text,

@@ -132,9 +132,14 @@ fn App.go_to(edit self, version: Version) -> Version {
   left
 }
 
-pub fn App.inform(edit self, message: Str) { @notice = Notice { text: message } }
+// A message that doesn't wrap is cut off at the edge of the screen.
+pub fn App.inform(edit self, message: Str, wraps: Bool = false) {
+  @notice = Notice { text: message, wraps }
+}
 
-pub fn App.warn(edit self, message: Str) { @notice = Notice { text: message, is_problem: true } }
+pub fn App.warn(edit self, message: Str, wraps: Bool = false) {
+  @notice = Notice { text: message, is_problem: true, wraps }
+}
 
 pub fn App.ask(edit self, question: Question) {
   @mode = :asking(question)

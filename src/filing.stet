@@ -1,7 +1,7 @@
 // Saves, exports, reloads and rescues the editor's diagram, and tells the user how that went. It's
 // editor.stet that decides when.
 import io
-import ./app { App, Notice }
+import ./app { App }
 import ./diagram { Diagram }
 import ./files { OpenFile, Paths }
 import ./promises
@@ -81,7 +81,7 @@ fn reload(paths: Paths, edit state: State) {
     }
 
     state.app.reload(diagram)
-    state.app.notice = Notice { text: message, wraps: true }
+    state.app.inform(message, wraps: true)
   }
 
   state.file = file
@@ -96,7 +96,7 @@ pub fn reload_or_warn(paths: Paths, edit state: State) {
       else => "{e}"
     }
 
-    state.app.notice = Notice { text: "Not reloaded: {reason}", is_problem: true, wraps: true }
+    state.app.warn("Not reloaded: {reason}", wraps: true)
   }
 }
 
