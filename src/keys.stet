@@ -128,6 +128,30 @@ fn browsing_keys(edit app: App) {
   if ui.is_pressed(:char('q')) { ui.quit() }
 }
 
+fn cancel_key(edit app: App) {
+  if ui.is_pressed(:escape, help: "cancel") { app.mode = :browsing }
+}
+
+fn moving_keys(edit app: App, node: Size) {
+  cursor_keys(edit app)
+  if ui.is_pressed(:enter, help: "put it here") { app.put_down(node) }
+  cancel_key(edit app)
+}
+
+fn linking_keys(edit app: App, from: Size) {
+  cursor_keys(edit app)
+  if ui.is_pressed(:enter, help: "end it here") { app.end_arrow(from) }
+  cancel_key(edit app)
+}
+
+fn picked_arrow_keys(edit app: App, arrow: Size) {
+  cursor_keys(edit app)
+  if ui.is_pressed(:tab, help: "next arrow") { app.pick_next_arrow() }
+  if ui.is_pressed(:enter, help: "label") { app.ask(:label(arrow)) }
+  if is_delete_pressed() { app.remove_arrow(arrow) }
+  cancel_key(edit app)
+}
+
 // The page's list scrolls itself with the arrow keys.
 fn page_keys(edit app: App, page: Page) {
   for way in Direction.all {
@@ -200,28 +224,16 @@ pub fn handle(edit app: App) {
     false
   })
 
+  // Each mode has its own Esc, since that doesn't always go back to the sheet.
   match app.mode {
-    :browsing => return browsing_keys(edit app)
-    :moving(node) => {
-      cursor_keys(edit app)
-      if ui.is_pressed(:enter, help: "put it here") { app.put_down(node) }
-    }
-    :linking(from) => {
-      cursor_keys(edit app)
-      if ui.is_pressed(:enter, help: "end it here") { app.end_arrow(from) }
-    }
-    :on_arrow(arrow) => {
-      cursor_keys(edit app)
-      if ui.is_pressed(:tab, help: "next arrow") { app.pick_next_arrow() }
-      if ui.is_pressed(:enter, help: "label") { app.ask(:label(arrow)) }
-      if is_delete_pressed() { app.remove_arrow(arrow) }
-    }
-    :reading(page) => return page_keys(edit app, page)
-    :on_promise(picked) => return promise_page_keys(edit app, picked)
-    :drafting(picked, draft) => return draft_keys(edit app, picked, draft)
-    // The text input has its own keys.
-    :asking(_) => {}
+    :browsing => browsing_keys(edit app)
+    :moving(node) => moving_keys(edit app, node)
+    :linking(from) => linking_keys(edit app, from)
+    :on_arrow(arrow) => picked_arrow_keys(edit app, arrow)
+    :reading(page) => page_keys(edit app, page)
+    :on_promise(picked) => promise_page_keys(edit app, picked)
+    :drafting(picked, draft) => draft_keys(edit app, picked, draft)
+    // The text input takes the other keys itself.
+    :asking(_) => cancel_key(edit app)
   }
-
-  if ui.is_pressed(:escape, help: "cancel") { app.mode = :browsing }
 }

@@ -14,25 +14,22 @@ const prompt_style = Style { color: :cyan, bold: true }
 // This runs again after every key or timer, so it changes the diagram only inside a handler.
 pub fn show(edit app: App) {
   title_bar(app)
-  if app.mode is :reading(page) {
-    ui.scroll_list(
+  match app.mode {
+    :reading(page) => ui.scroll_list(
       "page",
       page.lines.value.size,
       at => ui.label(page.lines.value[at], first_column: page.first_column),
     )
-  } else if app.mode is :on_promise(picked) {
-    promise_page.show(edit app, picked)
-    status_line(edit app)
-  } else if app.mode is :drafting(picked, draft) {
-    promise_page.show_draft(edit app, picked, draft)
-    status_line(edit app)
-  } else {
-    canvas.show(edit app)
-    results.broken_count(app.sheet.value)
-    results.sample_list(app)
-    status_line(edit app)
+    :on_promise(picked) => promise_page.show(edit app, picked)
+    :drafting(picked, draft) => promise_page.show_draft(edit app, picked, draft)
+    :browsing | :moving(_) | :linking(_) | :on_arrow(_) | :asking(_) => {
+      canvas.show(edit app)
+      results.broken_count(app.sheet.value)
+      results.sample_list(app)
+    }
   }
 
+  status_line(edit app)
   keys.handle(edit app)
   ui.key_help()
   if app.is_in_flight() and ui.every("hop", hop_time) { app.fly_one_hop() }
