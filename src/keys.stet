@@ -2,6 +2,7 @@
 import extra/term_ui as ui
 import extra/tui { Key }
 import ./app { App, Page }
+import ./diagram { max_promised }
 import ./draft { Draft }
 import ./report
 
@@ -28,7 +29,7 @@ const help = """
   arrow from its box matches, so by itself it carries everything.
 
   Promises (scroll down)
-  A promise names any number of queues for one sample, each with 1 to 999
+  A promise names any number of queues for one sample, each with 1 to {max_promised}
   copies. It's kept if the sample reaches exactly those queues, with those
   copies, and meets no loop. Drops don't matter. Otherwise it's broken, and the
   sheet counts it and marks it BROKEN. The tables and the export end with the
@@ -41,7 +42,7 @@ const help = """
     c  x              promise what it does now; remove its promise
     C                 do as c for every sample that has no promise
     z  y  Esc         undo; redo; go back to the sheet
-  c and C skip a sample that loops, or brings a queue over 999 copies.
+  c and C skip a sample that loops, or brings a queue over {max_promised} copies.
 
   While editing a promise
     ↑ ↓, j k          pick a queue

@@ -1,6 +1,6 @@
 // Compares where a sample goes with what was promised for it.
 import ./copies { Copies }
-import ./diagram { Count, Diagram, Node, Promise }
+import ./diagram { Count, Diagram, Node, Promise, max_promised }
 import ./topics { Topic }
 import ./traces { Sample, Trace, is_traced, trace_all }
 
@@ -200,7 +200,7 @@ pub fn broken_lines(diagram: Diagram) -> List<Text> {
 
 pub table Obstacle | message: Str {
   loops            | "goes round a loop"
-  too_many_copies  | "brings a queue over 999 copies"
+  too_many_copies  | "brings a queue over {max_promised} copies"
 }
 
 spec fn can_be_promised(trace: Trace) -> Bool {

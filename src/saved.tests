@@ -46,7 +46,7 @@ test "a damaged file is read or refused, without a crash" (position: u16, new_by
 
 const example: [u8] = embed "../examples/shop.json"
 
-test "a diagram without promises is saved as it was before there were any" {
+test "a diagram without promises is saved with no mention of them, and an empty set is read" {
   expect encode(decode(example)) == example
   expect problem_after(`"name": "shop"`, `"name": "shop", "promises": {}`) == "none"
 }

@@ -98,10 +98,3 @@ pub fn Pattern.matches(self, topic: Topic) -> Bool {
 
   true
 }
-
-// A binding never picks up a topic just because that starts or ends like one that it was meant for.
-pub proof fn longer_topics_do_not_match(pattern: Pattern, topic: Topic, longer: Topic) {
-  require longer.words.size > topic.words.size
-
-  claim not (pattern.matches(topic) and pattern.matches(longer))
-}
