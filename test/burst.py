@@ -3,8 +3,10 @@
 import os
 import signal
 import time
+from functools import partial
 
-from terminals import Editor, expect_spare, fan, run_cases
+from diagrams import fan
+from terminals import Editor, expect_spare, run_cases
 
 
 def close(editor):
@@ -15,11 +17,6 @@ def close(editor):
 def terminate(editor):
     editor.process.terminate()
     return -signal.SIGTERM
-
-
-def close_quietly(editor):
-    """No SIGHUP comes, as under a shell that doesn't pass it on."""
-    return close(editor)
 
 
 def send_usr1(editor):
@@ -44,9 +41,9 @@ def check_large(end):
 BURSTS = {"edits": b"lux\r" + b"zy" * 1000, "tables": b"vq" * 1000, "exports": b"e" * 2000, "typing": b"kt" + b"x" * 2000}
 
 
-def check_burst(burst, end, can_save):
-    name = f"{burst}-{end.__name__}-{can_save}"
-    with Editor(name, fan(queues=200, samples=10_000), gets_hangup=end != close_quietly) as editor:
+def check_burst(burst, end, can_save, gets_hangup=True):
+    name = f"{burst}-{end.__name__}-{can_save}-{gets_hangup}"
+    with Editor(name, fan(queues=200, samples=10_000), gets_hangup=gets_hangup) as editor:
         if can_save:
             # The save's timer gets no turn between keys that arrive together.
             editor.wait_for(b"quit")
@@ -62,5 +59,8 @@ def check_burst(burst, end, can_save):
 
 cases = [(check_large, [end]) for end in [close, terminate]]
 cases += [(check_burst, [burst, terminate, True]) for burst in BURSTS]
-cases += [(check_burst, ["edits", end, can_save]) for end in [close, close_quietly, send_usr1] for can_save in [True, False]]
+for can_save in [True, False]:
+    cases += [(check_burst, ["edits", end, can_save]) for end in [close, send_usr1]]
+    # The terminal closes and no SIGHUP comes, as under a shell that doesn't pass it on.
+    cases += [(partial(check_burst, gets_hangup=False), ["edits", close, can_save])]
 run_cases(cases, at_once=2)

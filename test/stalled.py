@@ -6,7 +6,8 @@ import signal
 import termios
 import time
 
-from terminals import Editor, expect_spare, fan, run_cases
+from diagrams import fan
+from terminals import Editor, expect_spare, run_cases
 
 DIAGRAM = fan(queues=10, samples=30)
 

@@ -1,6 +1,5 @@
 """Runs the built program on a real terminal, for the scripts that stall it, flood it or close it."""
 import fcntl
-import json
 import multiprocessing
 import os
 import pty
@@ -9,19 +8,6 @@ import subprocess
 import termios
 import time
 from pathlib import Path
-
-
-def box(name, kind, column, row, **more):
-    return dict(name=name, kind=kind, column=column, row=row, **more)
-
-
-def fan(queues, samples):
-    """Returns a diagram in which one router sends each of the first samples to a queue of its own."""
-    boxes = [box("p", "publisher", 0, 0, samples=[f"t.{n}" for n in range(samples)]), box("r", "router", 1, 0)]
-    boxes += [box(f"q{n}", "queue", 2, n) for n in range(queues)]
-    arrows = [{"from": "p", "to": "r", "label": "*.*"}]
-    arrows += [{"from": "r", "to": f"q{n}", "label": f"t.{n}"} for n in range(queues)]
-    return json.dumps({"boxes": boxes, "arrows": arrows})
 
 
 class Editor:
