@@ -26,7 +26,7 @@ def send_usr1(editor):
 
 def check_large(end):
     """Each edit takes about half a second."""
-    with Editor(end.__name__, fan(queues=1000, samples=10_000)) as editor:
+    with Editor(f"{end.__name__}.json", fan(queues=1000, samples=10_000)) as editor:
         theirs = editor.add_unsaved_spare()
         editor.type(b"lux\r")
         time.sleep(2)
@@ -43,7 +43,7 @@ BURSTS = {"edits": b"lux\r" + b"zy" * 1000, "tables": b"vq" * 1000, "exports": b
 
 def check_burst(burst, end, can_save, gets_hangup=True):
     name = f"{burst}-{end.__name__}-{can_save}-{gets_hangup}"
-    with Editor(name, fan(queues=200, samples=10_000), gets_hangup=gets_hangup) as editor:
+    with Editor(f"{name}.json", fan(queues=200, samples=10_000), gets_hangup=gets_hangup) as editor:
         if can_save:
             # The save's timer gets no turn between keys that arrive together.
             editor.wait_for(b"quit")

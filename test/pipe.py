@@ -1,12 +1,11 @@
 #!/usr/bin/env python3
 """Exports from a pipe and to one, as a shell's <(…) and >(…) do. Their paths can't be resolved."""
 import os
-import pty
-import select
 import subprocess
 import tempfile
-import termios
 from pathlib import Path
+
+from terminals import Editor, pipe_with
 
 DIAGRAM = b'{"boxes": [{"name": "log", "kind": "queue", "column": 0, "row": 0}], "arrows": []}'
 
@@ -16,21 +15,12 @@ def export(diagram, document, pipe):
     subprocess.run(command, pass_fds=[pipe], check=True, timeout=60)
 
 
-def export_from_editor(diagram, document, feed=lambda: None, **options):
-    keyboard, terminal = pty.openpty()
-    termios.tcsetwinsize(terminal, (24, 80))
-    command = [os.environ["PROGRAM"], diagram, "--out", document]
-    editor = subprocess.Popen(command, stdin=terminal, stdout=terminal, **options)
-    try:
+def export_from_editor(diagram, document, feed=lambda: None, pass_fds=()):
+    with Editor(diagram, options=["--out", document], pass_fds=pass_fds) as editor:
         feed()
-        shown = b""
-        while b"queue" not in shown:
-            assert select.select([keyboard], [], [], 60)[0]
-            shown += os.read(keyboard, 4096)
-        os.write(keyboard, b"eq")
-        assert editor.wait(60) == 0
-    finally:
-        editor.kill()
+        editor.wait_for(b"queue")
+        editor.type(b"eq")
+        assert editor.process.wait(60) == 0
     assert Path(document).read_bytes() == Path("one.txt").read_bytes()
 
 
@@ -40,9 +30,7 @@ def feed_named_pipe():
         pipe.write(DIAGRAM)
 
 
-reader, writer = os.pipe()
-os.write(writer, DIAGRAM)
-os.close(writer)
+reader = pipe_with(DIAGRAM)
 export(f"/dev/fd/{reader}", "one.txt", reader)
 assert b"log    (no sample)" in Path("one.txt").read_bytes()
 
@@ -70,9 +58,7 @@ assert refused.returncode == 2 and b"the export would overwrite another diagram"
 assert Path("other.json").read_bytes() == OTHER
 
 # The editor exports what it read from a pipe, though there's nothing left there to compare it with.
-reader, writer = os.pipe()
-os.write(writer, DIAGRAM)
-os.close(writer)
+reader = pipe_with(DIAGRAM)
 export_from_editor(f"/dev/fd/{reader}", "two.txt", pass_fds=[reader])
 
 # That's so even once a named pipe has been cleared away.

@@ -38,7 +38,7 @@ LAST_STEPS = {
 
 
 def check_rescue(stall, step, kind, shell=()):
-    with Editor(f"{stall.__name__}-{step}-{kind.name}", DIAGRAM, shell=shell) as editor:
+    with Editor(f"{stall.__name__}-{step}-{kind.name}.json", DIAGRAM, shell=shell) as editor:
         theirs = editor.add_unsaved_spare()
         stall(editor)
         LAST_STEPS[step](editor)
@@ -50,7 +50,7 @@ def check_rescue(stall, step, kind, shell=()):
 
 def check_save(last_key):
     """An edit is saved without waiting for the terminal, or for a signal."""
-    with Editor(f"save-{last_key.hex()}", DIAGRAM) as editor:
+    with Editor(f"save-{last_key.hex()}.json", DIAGRAM) as editor:
         editor.wait_for(b"quit")
         stop_output(editor)
         # One write, since no more keys are read while a frame is waiting.
@@ -60,7 +60,7 @@ def check_save(last_key):
 
 def check_recovery(stall):
     """If the terminal comes back in time, it's put right, and told where the diagram is."""
-    with Editor(f"{stall.__name__}-recovery", DIAGRAM) as editor:
+    with Editor(f"{stall.__name__}-recovery.json", DIAGRAM) as editor:
         editor.add_unsaved_spare()
         stall(editor)
         editor.type(b"v")
@@ -75,7 +75,7 @@ def check_recovery(stall):
 
 def check_no_signal(stall):
     """A stall that passes does no harm, though saves were tried all through it."""
-    with Editor(f"{stall.__name__}-passing", DIAGRAM) as editor:
+    with Editor(f"{stall.__name__}-passing.json", DIAGRAM) as editor:
         theirs = editor.add_unsaved_spare()
         stall(editor)
         editor.file.write_text(theirs.strip())
@@ -88,7 +88,7 @@ def check_no_signal(stall):
 
 def check_resumed():
     """The terminal stalls between Ctrl-Z and fg."""
-    with Editor("resumed", DIAGRAM, shell=["bash", "-mc", '"$0" "$1"; read; fg >/dev/null 2>&1']) as editor:
+    with Editor("resumed.json", DIAGRAM, shell=["bash", "-mc", '"$0" "$1"; read; fg >/dev/null 2>&1']) as editor:
         editor.add_unsaved_spare()
         job = os.tcgetpgrp(editor.keyboard)
         editor.type(b"\x1a")

@@ -1,4 +1,4 @@
-"""Runs the built program on a real terminal, for the scripts that stall it, flood it or close it."""
+"""Runs the built program on a real terminal, for the scripts that type into it."""
 import fcntl
 import multiprocessing
 import os
@@ -11,18 +11,24 @@ from pathlib import Path
 
 
 class Editor:
-    """Use it in a `with`, which kills the program if it's still running at the end."""
+    """Use it in a `with`, which kills the program if it's still running at the end.
 
-    def __init__(self, name, diagram, gets_hangup=True, shell=()):
-        self.file, self.rescue = Path(f"{name}.json"), Path(f"{name}.rescue.json")
-        self.file.write_text(diagram)
+    It opens `file`, which is first given these `contents` if there are any.
+    """
+
+    def __init__(self, file, contents=None, options=(), pass_fds=(), gets_hangup=True, shell=()):
+        self.file = Path(file)
+        self.rescue = Path(f"{self.file.stem}.rescue.json")
+        if contents is not None:
+            self.file.write_text(contents)
         self.keyboard, self.terminal = pty.openpty()
         termios.tcsetwinsize(self.terminal, (24, 80))
         self.process = subprocess.Popen(
-            [*shell, os.environ["PROGRAM"], self.file],
+            [*shell, os.environ["PROGRAM"], self.file, *options],
             stdin=self.terminal,
             stdout=self.terminal,
             stderr=self.terminal,
+            pass_fds=pass_fds,
             start_new_session=True,
             preexec_fn=(lambda: fcntl.ioctl(0, termios.TIOCSCTTY, 0)) if gets_hangup else None,
         )
@@ -40,18 +46,34 @@ class Editor:
         """Reads the terminal's output as far as the text, and returns it."""
         shown = b""
         while text not in shown:
-            assert select.select([self.keyboard], [], [], 60)[0], (self.file, text)
+            assert select.select([self.keyboard], [], [], 60)[0], (self.file, text, shown)
             shown += os.read(self.keyboard, 4096)
         return shown
+
+    def press(self, keys, expected):
+        self.type(keys)
+        self.wait_for(expected)
+
+    def quit(self):
+        """Types q, and expects a clean exit."""
+        self.press(b"q", b"\x1b[?1049l")
+        assert self.process.wait(60) == 0, self.file
 
     def add_unsaved_spare(self):
         """Returns what another program has left in the file."""
         self.wait_for(b"quit")
         theirs = self.file.read_text() + " "
         self.file.write_text(theirs)
-        self.type(b"juspare\r")
-        self.wait_for(b"Not saved")
+        self.press(b"juspare\r", b"Not saved")
         return theirs
+
+
+def pipe_with(contents):
+    """Returns the descriptor of a pipe that holds these bytes, as a shell's <(…) does."""
+    reader, writer = os.pipe()
+    os.write(writer, contents)
+    os.close(writer)
+    return reader
 
 
 def run_cases(cases, at_once):
