@@ -6,7 +6,7 @@ import ./saved
 import ./sketches { add_promise, promised_shop, sketch }
 import ./main_tests/machine {
   all_files, example, example_file, open, press, quit, relabeled, relabeled_file, remove_file,
-  saved_diagram, with_example,
+  saved_diagram, with_example, with_files,
 }
 
 test "a new diagram is drawn, saved and exported" with scenarios {
@@ -17,6 +17,27 @@ test "a new diagram is drawn, saved and exported" with scenarios {
     expect saved_diagram("new.json")
       == sketch(["publisher web 0 0 hit.home", "queue log 1 0", "web > log hit.*"])
     expect run_command("new.json --check") == CommandResult {}
+  })
+}
+
+test "README.md's walk from a first diagram to a check goes as it says" with scenarios {
+  (right, left) = ("\x1b[C", "\x1b[D")
+  with_files([], () => {
+    first = open("mine.json")
+    press(first, "pweb\rhit.home miss\r{right}ulog\r{left}a{right}\rhit.*\r]]", "▸ web: miss")
+    press(first, "sCse", "2 promises: 2 kept, 0 broken. Exported to ./mine.routing.txt")
+    expect quit(first) == 0 and run_command("mine.json --check") == CommandResult {}
+    expect read_file("mine.routing.txt") is some(document) and document.starts_with("""
+      ╭publisher╮          ╔queue════╗
+      │ web     ├─ hit.* ─►║ log     ║
+      ╰─────────╯          ╚═════════╝
+      """)
+
+    second = open("mine.json")
+    press(second, "\t\r\x15hits.*\re", "Exported to")
+    expect quit(second) == 0
+      and run_command("mine.json --check")
+        == CommandResult { exit_code: 3, stderr: "broken: web: hit.home: log promised 1, gets 0\n" }
   })
 }
 
