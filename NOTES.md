@@ -80,7 +80,8 @@ These are the ones that neither SPEC.md nor README.md gives.
   program. `e` saves first only if a new diagram has no file yet. Just looking writes nothing.
 - A save that fails is tried again. If it still fails on the way out, the diagram is rescued, even if
   the unsaved edits have all been undone.
-- If a save finds the screen's diagram in the file already, byte for byte, that counts as saved.
+- The editor's own version of the file is just the one that it last read or saved, and not an earlier
+  one. If a save finds the screen's diagram there already, byte for byte, that counts as saved.
 - If a save or `e` finds that another program has created a new diagram's file, the editor won't
   create it either, should it disappear again.
 - `e` exports a diagram that came from a pipe, though there's no file to compare it with.
