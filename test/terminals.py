@@ -54,9 +54,9 @@ class Editor:
         self.type(keys)
         self.wait_for(expected)
 
-    def quit(self):
-        """Types q, and expects a clean exit."""
-        self.press(b"q", b"\x1b[?1049l")
+    def quit(self, after=b""):
+        """Types q, in one write with the keys that it comes after, and expects a clean exit."""
+        self.press(after + b"q", b"\x1b[?1049l")
         assert self.process.wait(60) == 0, self.file
 
     def add_unsaved_spare(self):
