@@ -44,3 +44,24 @@ test "a cursor key, or a letter of an unmarked paste, takes four passes" {
   editor.session.send_keys(key.repeat(10))
   expect editor.extra_passes() == 4 * 10
 }
+
+// No handler takes this key, so it's offered to them all. That's a pass for the editor's own, one
+// for the one in `keys.handle`, and one for the frame.
+test "on any screen, a key that does nothing takes three passes" (choices: List<u8>) {
+  var editor = CountedEditor()
+  editor.session.send_keys(each("", "m", "a", "\t", "t", "?", "s", "s\r", "]", "x"))
+  _ = editor.run()
+  for choice in choices.first_items(8) {
+    events = editor.session.active_events()
+    editor.session.send_event(events[choice % events.size])
+    _ = editor.run()
+    if editor.session.has_quit() { return }
+  }
+
+  // Any key clears a notice, and the picture may need a pass to grow into its row.
+  editor.state.app.notice = none
+  _ = editor.run()
+
+  editor.session.send_event(:key(:function(12), :plain))
+  expect editor.extra_passes() == 3
+}
