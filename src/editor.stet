@@ -98,38 +98,40 @@ fn run_view(paths: Paths, edit state: State, screen: Screen, signals: SignalQueu
   }
 }
 
-// This runs for each key or timer.
+// This runs several times for each key or timer. Each `ui.intercept_keys` costs every key one more
+// pass of the whole view, so the editor's own work on a key shares just one.
 fn run_pass(paths: Paths, edit state: State, signals: SignalQueue) {
-  var is_suspending = false
   ui.intercept_keys(event => {
-    is_suspending = event is :key(:char('z'), :ctrl)
-    false
+    if event is :key(:char('z'), :ctrl) { save_before_suspending(paths, edit state) }
+    quit_if_stopped(signals)
   })
 
-  drop_keys_once_stopped(signals)
   view.show(edit state.app)
   if replace(edit state.app.wants_reload, false) { filing.reload_or_warn(paths, edit state) }
-  save_if_due(paths, edit state, is_suspending)
+  save_if_due(paths, edit state)
   if replace(edit state.app.wants_export, false) { filing.export_or_warn(paths, edit state) }
 }
 
-// Ends the view in place of the next key, if a signal has arrived or the terminal has closed. The
-// library would work through all the keys that it has read, and use up the time to stop.
-fn drop_keys_once_stopped(signals: SignalQueue) {
-  ui.intercept_keys(_ => {
-    received = signals.next(wait: 0s)
-    set_exit_signal(received)
-    is_stopped = received is not none or tasks.is_canceled() or not Terminal.is_terminal(:output)
-    if is_stopped { ui.quit() }
-    is_stopped
-  })
+// The save's timer won't run while Ctrl-Z has the program stopped.
+fn save_before_suspending(paths: Paths, edit state: State) {
+  if state.app.is_unsaved { filing.save_or_warn(paths, edit state) }
+}
+
+// If a signal has arrived or the terminal has closed, this ends the view, and returns true to drop
+// the key. The library would work through all the keys that it has read, and use up the time to
+// stop.
+fn quit_if_stopped(signals: SignalQueue) -> Bool {
+  received = signals.next(wait: 0s)
+  set_exit_signal(received)
+  is_stopped = received is not none or tasks.is_canceled() or not Terminal.is_terminal(:output)
+  if is_stopped { ui.quit() }
+  is_stopped
 }
 
 // A save that fails is tried again at the timer's next beat.
-fn save_if_due(paths: Paths, edit state: State, is_suspending: Bool) {
-  // The timer won't run while Ctrl-Z has the program stopped, and an export needs the diagram to
-  // have a file.
-  is_urgent = is_suspending or (state.app.wants_export and state.file is :not_created)
+fn save_if_due(paths: Paths, edit state: State) {
+  // An export needs the diagram to have a file.
+  is_urgent = state.app.wants_export and state.file is :not_created
   if state.app.is_unsaved and (ui.every("save", save_interval) or is_urgent) {
     filing.save_or_warn(paths, edit state)
   }
